@@ -1,0 +1,87 @@
+const header = "voter,entry,time,fun,art,theme\n"
+
+fn two_entries() -> List<Entry> { read_entries("entry,team\nMoth,ann\nCafé,bo\n") }
+fn ballots_in(rows: Str) -> List<Ballot> { read_ballots(header + rows, two_entries()) }
+
+test "a team's members are split at commas, semicolons and line breaks" {
+  entries = read_entries("entry,team\n Moth ,\"Ann; BO, cy\nDee Dee;\"\nSolo,\n")
+  expect entries.map(entry => entry.title) == ["Moth", "Solo"]
+  expect entries[0].team == Set.of([Person("ann"), Person("bo"), Person("cy"), Person("dee dee")])
+  expect entries[1].team.is_empty()
+}
+
+test "each entry needs a title of its own" {
+  expect read_entries("entry,team\n ,ann\n") fails BadRow { line: 2, problem: :blank_title }
+  expect read_entries("entry,team\nMoth,ann\nMOTH,bo\n") fails BadRow {
+    line: 3,
+    problem: :repeated_title("MOTH"),
+  }
+}
+
+test "columns are found by name, in a spreadsheet's export" {
+  text = "\u{feff}Theme,Comment, Art ,FUN,Time,Entry,Voter\r\n"
+    + "1,\"Nice, short\",2,3,1970-01-01T00:00:07Z,Moth,cy\r\n"
+  expect read_ballots(text, two_entries()) == [
+    Ballot { voter: Person("cy"), entry: 0, time: Moment.epoch() + 7s, fun: 3, art: 2, theme: 1 },
+  ]
+}
+
+test "a missing column is refused" {
+  expect read_entries("") fails BadRow { line: 1, problem: :missing_column("entry") }
+  expect read_ballots("voter,entry,time,fun,art\n", []) fails BadRow {
+    line: 1,
+    problem: :missing_column("theme"),
+  }
+}
+
+test "names match whatever their case, outer spaces or way of typing an accent" {
+  ballot = ballots_in(" ZOE\u{308} , cafe\u{301},2027-01-03T10:00:00Z,1,1,1\n")[0]
+  expect ballot.voter == Person("zoë") and ballot.entry == 1
+}
+
+test "an empty cell is a skip" {
+  ballot = ballots_in("cy,Moth,2027-01-03T10:00:00Z,,5, \n")[0]
+  expect ballot.rating(:fun) is none and ballot.rating(:art) == 5 and ballot.rating(:theme) is none
+}
+
+test "anything else that isn't 1 to 5 is refused" {
+  written = each("0", "6", "-1", "3.5", "n/a", "99999999999999999999")
+  expect ballots_in("cy,Moth,2027-01-03T10:00:00Z,1,{written},1\n") fails BadRow {
+    line: 2,
+    problem: :bad_rating(:art, written),
+  }
+}
+
+test "a time may have any offset, or none for UTC" {
+  written = each("1970-01-01T01:00:00Z", "1970-01-01T03:00:00+02:00", "1970-01-01 01:00:00")
+  expect ballots_in("cy,Moth,{written},1,1,1\n")[0].time == Moment.epoch() + 1h
+}
+
+test "a time that's missing, ambiguous or impossible is refused" {
+  written = each("", "1/3/2027 10:00:00", "2027-02-30T10:00:00Z", "2027-01-03")
+  expect ballots_in("cy,Moth,{written},1,1,1\n") fails BadRow {
+    line: 2,
+    problem: :bad_time(written),
+  }
+}
+
+test "a ballot needs one voter and a known entry" {
+  rest = "2027-01-03T10:00:00Z,1,1,1\n"
+  expect ballots_in(" ,Moth,{rest}") fails BadRow { line: 2, problem: :blank_voter }
+  expect ballots_in("ann;bo,Moth,{rest}") fails BadRow {
+    line: 2,
+    problem: :several_voters("ann;bo"),
+  }
+
+  expect ballots_in("cy,Moth,{rest}\ncy,Mothh,{rest}") fails BadRow {
+    line: 4,
+    problem: :unknown_entry("Mothh"),
+  }
+}
+
+test "a short row is refused, and isn't read as skips" {
+  expect ballots_in("cy,Moth,2027-01-03T10:00:00Z,4\n") fails csv.ParseError {
+    line: 2,
+    kind: :wrong_cell_count,
+  }
+}

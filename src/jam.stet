@@ -1,0 +1,32 @@
+// What a jam is made of: its entries, and the ballots that rate them.
+
+pub table Category | title: Str {
+  fun              | "Fun"
+  art              | "Art"
+  theme            | "Theme"
+}
+
+pub type Rating = Int where 1 <= it <= 5
+
+// A person's name as `unicode.name_key` gives it, so that "Ann" and " ann" are equal.
+pub type Person = distinct Text
+
+pub data Entry { title: Text, team: Set<Person> }
+
+pub data Ballot {
+  voter: Person,
+  entry: Size,  // A position in the jam's list of entries.
+  time: Moment,
+  fun: Rating? = none,
+  art: Rating? = none,
+  theme: Rating? = none,
+}
+
+// Returns none if the voter skipped this question.
+pub fn Ballot.rating(self, category: Category) -> Rating? {
+  match category {
+    :fun => @fun
+    :art => @art
+    :theme => @theme
+  }
+}
