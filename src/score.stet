@@ -1,0 +1,148 @@
+// Pulls an average toward the overall mean. Scores are exact fractions, because rounding would
+// split true ties and invent false ones.
+
+pub type Positive = Int where it >= 1
+
+// How many imaginary votes, each at the overall mean, are added to every entry.
+pub type Pull = Int where 1 <= it <= 1_000_000
+
+// It isn't reduced, so compare values with `is_above`, and not with `==`.
+pub data Fraction { numerator: Int, denominator: Positive }
+
+pub fn Fraction.is_above(self, other: Fraction) -> Bool {
+  claim result == (@numerator * other.denominator > other.numerator * @denominator)
+
+  i128(@numerator) * other.denominator > i128(other.numerator) * @denominator
+}
+
+type Thousandths = Decimal(3)
+
+pub fn Fraction.rounded(self) -> Thousandths {
+  Thousandths.from_ratio(@numerator, @denominator, :half_up) else panic("a score is from 1 to 5")
+}
+
+// How many ratings there are, and their sum.
+pub data Totals { votes: Size = 0, stars: Size = 0 }
+
+pub fn Totals.average(self) -> Fraction? {
+  Fraction { numerator: @stars, denominator: try Positive.of(@votes) }
+}
+
+// Returns (own stars + pull × overall mean) / (own votes + pull).
+pub fn adjusted(own: Totals, overall: Totals, pull: Pull) -> Fraction {
+  require overall.votes > 0
+
+  claim result.numerator == own.stars * overall.votes + pull * overall.stars
+  claim result.denominator == (own.votes + pull) * overall.votes
+
+  Fraction {
+    numerator: own.stars * overall.votes + pull * overall.stars,
+    denominator: (own.votes + pull) * overall.votes,
+  }
+}
+
+// The pull always moves a score toward the mean, and never as far as the mean or past it.
+pub proof fn lies_between(own: Totals, overall: Totals, pull: Pull) {
+  require own.votes > 0, overall.votes > 0
+
+  spec average = Fraction { numerator: own.stars, denominator: own.votes }
+  spec mean = Fraction { numerator: overall.stars, denominator: overall.votes }
+  claim average.is_above(adjusted(own, overall, pull)) == average.is_above(mean)
+  claim adjusted(own, overall, pull).is_above(mean) == average.is_above(mean)
+  claim adjusted(own, overall, pull).is_above(average) == mean.is_above(average)
+  claim mean.is_above(adjusted(own, overall, pull)) == mean.is_above(average)
+}
+
+// Of two entries with the same average, the one with more votes wins if that average is above the
+// mean, and loses if it's below.
+pub proof fn support_counts(few: Totals, many: Totals, overall: Totals, pull: Pull) {
+  require 0 < few.votes < many.votes, overall.votes > 0
+  require few.stars * many.votes == many.stars * few.votes
+
+  claim adjusted(many, overall, pull).is_above(adjusted(few, overall, pull))
+    == (few.stars * overall.votes > overall.stars * few.votes)
+  claim adjusted(few, overall, pull).is_above(adjusted(many, overall, pull))
+    == (few.stars * overall.votes < overall.stars * few.votes)
+
+  // The gap between the two scores is a positive multiple of the gap between average and mean.
+  spec lead = few.stars * overall.votes - overall.stars * few.votes
+  spec gap = (many.stars * overall.votes + pull * overall.stars) * (few.votes + pull)
+    - (few.stars * overall.votes + pull * overall.stars) * (many.votes + pull)
+  prove gap * few.votes == lead * (pull * (many.votes - few.votes))
+  proof same_sign(gap, few.votes, lead, pull * (many.votes - few.votes))
+  proof same_sign(gap * overall.votes, 1, gap, overall.votes)
+}
+
+proof fn same_sign(a: Int, a_factor: Int, b: Int, b_factor: Int) {
+  require a_factor > 0, b_factor > 0, a * a_factor == b * b_factor
+  claim (a > 0) == (b > 0) and (a < 0) == (b < 0)
+}
+
+// Returns each score's place, as in 1, 2, 2, 4. An entry with no score has no place.
+pub fn places(scores: [Fraction?]) -> List<Int?> {
+  claim result.size == scores.size
+  claim every at, score in scores {
+    if score is some(mine) {
+      result[at] is some(place)
+        and place == 1 + scores.count(other => other is some(theirs) and theirs.is_above(mine))
+    } else {
+      result[at] is none
+    }
+  }
+
+  best_first = sorted_best_first(scores.filter_map(score => score))
+  prove every score in scores {
+    if score is some(mine) {
+      best_first.count(theirs => theirs.is_above(mine))
+        == scores.count(other => other is some(theirs) and theirs.is_above(mine))
+    }
+  } by {
+    if score is some(mine) { same_rivals(scores, best_first, mine) }
+  }
+
+  scores.map(score => score.map(mine => place_among(best_first, mine)))
+}
+
+fn sorted_best_first(take scores: List<Fraction>) -> List<Fraction> {
+  claim is_permutation(result, old scores)
+  claim result.sorted((a, b) => a.is_above(b))
+
+  proof order_is_consistent()
+  scores.sort_with((a, b) => a.is_above(b))
+  scores
+}
+
+fn place_among(best_first: [Fraction], mine: Fraction) -> Int {
+  proved require best_first.sorted((a, b) => a.is_above(b))
+  claim result == 1 + best_first.count(theirs => theirs.is_above(mine))
+
+  proof order_is_consistent()
+  1 + best_first.partition_point(theirs => theirs.is_above(mine))
+}
+
+// If a is above c, then any b is below a or above c. Sorting and searching both rely on it.
+proof fn order_is_consistent() {
+  claim every a: Fraction {
+    every b: Fraction {
+      every c: Fraction { not a.is_above(c) or a.is_above(b) or b.is_above(c) }
+    }
+  }
+}
+
+proof fn same_rivals(scores: [Fraction?], best_first: [Fraction], mine: Fraction) {
+  require is_permutation(best_first, scores.filter_map(score => score))
+  claim best_first.count(theirs => theirs.is_above(mine))
+    == scores.count(other => other is some(theirs) and theirs.is_above(mine))
+
+  permutation_filter(best_first, scores.filter_map(score => score), theirs => theirs.is_above(mine))
+  filter_is(best_first, theirs => theirs.is_above(mine))
+  filter_is(scores.filter_map(score => score), theirs => theirs.is_above(mine))
+  gaps_are_no_rivals(scores, mine)
+}
+
+proof fn gaps_are_no_rivals(scores: [Fraction?], mine: Fraction) {
+  claim scores.filter_map(score => score).count(theirs => theirs.is_above(mine))
+    == scores.count(other => other is some(theirs) and theirs.is_above(mine))
+
+  if scores.size > 0 { gaps_are_no_rivals(scores[..scores.size - 1], mine) }
+}
