@@ -15,7 +15,7 @@ pub fn Fraction.is_above(self, other: Fraction) -> Bool {
   i128(@numerator) * other.denominator > i128(other.numerator) * @denominator
 }
 
-type Thousandths = Decimal(3)
+pub type Thousandths = Decimal(3)
 
 pub fn Fraction.rounded(self) -> Thousandths {
   Thousandths.from_ratio(@numerator, @denominator, :half_up) else panic("a score is from 1 to 5")
