@@ -8,16 +8,19 @@ import ./input
 import ./jam { Category }
 import ./ranking { Rules }
 import ./report
+import ./resampling { Plan, Resamples }
 import ./results
 import ./score { Positive, Pull }
 import ./screening
 
 // Ranks a game jam's entries for fun, art and theme.
 data Options {
-  ballots: cli.File,        // CSV with the columns voter, entry, time, fun, art and theme
-  entries: cli.File,        // CSV with the columns entry and team
-  min_votes: Positive = 3,  // votes that an entry needs to be ranked in a category
-  pull: Pull = 5,           // imaginary votes at the overall mean that each entry is given
+  ballots: cli.File,            // CSV with the columns voter, entry, time, fun, art and theme
+  entries: cli.File,            // CSV with the columns entry and team
+  min_votes: Positive = 3,      // votes that an entry needs to be ranked in a category
+  pull: Pull = 5,               // imaginary votes at the overall mean that each entry is given
+  seed: Int = 1,                // chooses the resamples, and never changes a score or a place
+  resamples: Resamples = 1000,  // how many times to resample the voters
 }
 
 Options is cli.Cli { ballots as "BALLOTS", entries as "ENTRIES" }
@@ -41,8 +44,9 @@ fn run(options: Options) {
 
   screened = screening.screen(ballots, entries)
   rules = Rules { min_votes: options.min_votes, pull: options.pull }
+  plan = Plan { seed: options.seed, resamples: options.resamples }
   all_results = Category.all.map(category => {
-    results.of_category(screened.counted, entries, category, rules)
+    results.of_category(screened.counted, entries, category, rules, plan)
   })
 
   io.with_stdout(add => {

@@ -31,25 +31,25 @@ test "a small jam's standings" with scenarios {
     9 ballots: 7 counted, 1 replaced by a later one, 1 for the voter's own team
 
     Fun (overall mean 3.000)
-    Place  Entry  Votes  Average  Score
-        1  Moth       3    4.667  3.625
-        2  Kelp       3    2.000  2.625
-        –  Axle       0        –      –
-        –  Zinc       1    1.000      –
+    Place  Entry  Votes  Average  Score  Plausible
+        1  Moth       3    4.667  3.625          1
+        2  Kelp       3    2.000  2.625          2
+        –  Axle       0        –      –          –
+        –  Zinc       1    1.000      –          –
 
     Art (overall mean 3.000)
-    Place  Entry  Votes  Average  Score
-       =1  Kelp       3    3.000  3.000
-       =1  Moth       3    3.000  3.000
-        –  Axle       0        –      –
-        –  Zinc       0        –      –
+    Place  Entry  Votes  Average  Score  Plausible
+       =1  Kelp       3    3.000  3.000        1–2
+       =1  Moth       3    3.000  3.000        1–2
+        –  Axle       0        –      –          –
+        –  Zinc       0        –      –          –
 
     Theme (no votes)
-    Place  Entry  Votes  Average  Score
-        –  Axle       0        –      –
-        –  Kelp       0        –      –
-        –  Moth       0        –      –
-        –  Zinc       0        –      –
+    Place  Entry  Votes  Average  Score  Plausible
+        –  Axle       0        –      –          –
+        –  Kelp       0        –      –          –
+        –  Moth       0        –      –          –
+        –  Zinc       0        –      –          –
 
     """
   with_tool(() => {
@@ -65,7 +65,7 @@ test "the minimum and the pull can be chosen" with scenarios {
 }
 
 test "an option that's out of range is refused" with scenarios {
-  option = each("--min-votes 0", "--pull 0", "--pull 1000001")
+  option = each("--min-votes 0", "--pull 0", "--pull 1000001", "--resamples 0", "--seed x")
   with_tool(() => {
     refused = run_command("b e {option}")
     expect refused.exit_code == 2 and refused.stdout == ""
@@ -93,10 +93,9 @@ test "damaged ballots are refused or ranked, with no panic or hang" (position: u
   _ = tasks.isolated(limits: tasks.Limits { cpu: :total(1s), memory: 1 << 28 }, () => {
     ballots = input.read_ballots(text, entries) catch _ { return 0 }
     counted = screening.screen(ballots, entries).counted
-    report.standings(results.of_category(counted, entries, :fun, Rules {
-      min_votes: 1,
-      pull: 5,
-    })).size
+    rules = Rules { min_votes: 1, pull: 5 }
+    plan = Plan { seed: 1, resamples: 3 }
+    report.standings(results.of_category(counted, entries, :fun, rules, plan)).size
   })
 }
 

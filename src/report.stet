@@ -10,7 +10,7 @@ pub fn summary(screened: Screened) -> Text {
 }
 
 pub fn standings(shown: Results) -> Text {
-  var rows: List<List<Text>> = [["Place", "Entry", "Votes", "Average", "Score"]]
+  var rows: List<List<Text>> = [["Place", "Entry", "Votes", "Average", "Score", "Plausible"]]
   for row in shown.ranked {
     rows.push([
       row.place_label(),
@@ -18,14 +18,15 @@ pub fn standings(shown: Results) -> Text {
       "{row.tally.votes()}",
       average_label(row.tally),
       "{row.score.rounded()}",
+      row.plausible_label(),
     ])
   }
 
   for row in shown.unranked {
-    rows.push([absent, row.title, "{row.tally.votes()}", average_label(row.tally), absent])
+    rows.push([absent, row.title, "{row.tally.votes()}", average_label(row.tally), absent, absent])
   }
 
   note = if shown.mean is some(mean) { "overall mean {mean.rounded()}" } else { "no votes" }
   "{shown.category.title} ({note})\n"
-    + unicode.format_table(rows, [:right, :left, :right, :right, :right])
+    + unicode.format_table(rows, [:right, :left, :right, :right, :right, :right])
 }

@@ -2,6 +2,7 @@
 import unicode
 import ./jam { Ballot, Category, Entry }
 import ./ranking { Rules }
+import ./resampling { PlaceRange, Plan }
 import ./score { Fraction }
 import ./tally { Tally }
 
@@ -12,7 +13,15 @@ pub data Results {
   unranked: List<Unranked>,  // By title, so that their order doesn't suggest a ranking.
 }
 
-pub data Ranked { title: Text, tally: Tally, score: Fraction, place: Int, is_tied: Bool }
+pub data Ranked {
+  title: Text,
+  tally: Tally,
+  score: Fraction,
+  place: Int,
+  is_tied: Bool,
+  plausible: PlaceRange,
+}
+
 pub data Unranked { title: Text, tally: Tally }
 
 // `counted` holds the ballots that passed screening.
@@ -21,10 +30,12 @@ pub fn of_category(
   entries: [Entry],
   category: Category,
   rules: Rules,
+  plan: Plan,
 ) -> Results {
   tallies = tally.tallies(counted, category, entries.size)
   totals = tallies.map(each => each.totals())
   ranks = ranking.ranks(totals, rules)
+  ranges = resampling.plausible_places(counted, category, ranks, rules.pull, plan)
 
   var holders = Map<Int, Int>()
   for place in ranks.filter_map(rank => rank?.place) { holders.increment(place) }
@@ -38,6 +49,7 @@ pub fn of_category(
         score: rank.score,
         place: rank.place,
         is_tied: holders[rank.place] > 1,
+        plausible: ranges[at] else panic("a ranked entry has a range"),
       })
     } else {
       unranked.push(Unranked { title: entry.title, tally: tallies[at] })
@@ -51,6 +63,11 @@ pub fn of_category(
 
 pub fn Ranked.place_label(self) -> Text {
   if @is_tied { "={@place}" } else { "{@place}" }
+}
+
+pub fn Ranked.plausible_label(self) -> Text {
+  PlaceRange { best, worst } = @plausible
+  if best == worst { "{best}" } else { "{best}–{worst}" }
 }
 
 // What's shown for a number that an entry doesn't have.
