@@ -1,0 +1,233 @@
+// Draws one category's results as an SVG. Positions are in pixels unless they say otherwise.
+import markup
+import ./bar
+import ./jam { Rating }
+import ./label
+import ./ranking { Rules }
+import ./resampling { Plan }
+import ./results { Ranked, Results, Unranked, absent, average_label }
+import ./tally { Tally }
+
+// Returns a fill, and a color for text on it. Orange and blue stay apart for color-blind readers.
+table paint(rating: Rating) -> (Str, Str) {
+  1    => ("#b3471d", "#ffffff")
+  2    => ("#f0a875", "#1f2933")
+  3    => ("#d9d7d2", "#1f2933")
+  4    => ("#8bbddb", "#1f2933")
+  else => ("#1f639c", "#ffffff")
+}
+
+const margin = 24
+const title_left = 76
+const min_title_room = 120
+const max_title_room = 400
+const half_bar = bar.reach / 100
+const strip_width = 150
+const first_row_top = 144
+const row_height = 28
+
+// These are measured from the bars' center line, to the right end of each column.
+const votes_right = half_bar + 56
+const average_right = votes_right + 66
+const score_right = average_right + 60
+const plausible_right = score_right + 90
+const strip_left = plausible_right + 14
+const right_edge = strip_left + strip_width + margin
+
+// Each row is drawn with its origin on the center line, so only the titles move the other columns.
+data Layout { title_room: Int, ranked_count: Size }
+
+fn Layout.center(self) -> Int { title_left + @title_room + 12 + half_bar }
+fn Layout.width(self) -> Int { @center() + right_edge }
+
+pub fn draw(shown: Results, rules: Rules, plan: Plan) -> Text {
+  titles = shown.ranked.map(row => row.title) + shown.unranked.map(row => row.title)
+  layout = Layout { title_room: title_room(titles), ranked_count: shown.ranked.size }
+
+  var rows = List<Html>(), top = first_row_top
+  for index, row in shown.ranked {
+    rows.push(row_at(layout, top, index, ranked_cells(layout, row)))
+    top += row_height
+  }
+
+  if not shown.unranked.is_empty() {
+    rows.push(unranked_heading(layout, top, rules))
+    top += row_height + 8
+  }
+
+  for index, row in shown.unranked {
+    rows.push(row_at(layout, top, index, unranked_cells(layout, row)))
+    top += row_height
+  }
+
+  width = layout.width()
+  height = top + 72
+  svg: Html = """
+    <svg xmlns="http://www.w3.org/2000/svg" width="{width}" height="{height}" viewBox="0 0 {width} {height}" font-family="Helvetica, Arial, sans-serif" font-size="14" fill="#1f2933">
+    <title>{shown.category.title} ratings</title>
+    <rect width="{width}" height="{height}" fill="#ffffff"/>
+    {heading(shown)}{column_heads(layout)}{rows}{footnotes(top, rules, plan)}</svg>
+
+    """
+  svg.xml()
+}
+
+fn title_room(titles: [Text]) -> Int {
+  var room = min_title_room
+  for title in titles { room = max(room, label.width(title)) }
+  min(room, max_title_room)
+}
+
+fn heading(shown: Results) -> Html {
+  votes = shown.ranked.sum(row => row.tally.votes()) + shown.unranked.sum(row => row.tally.votes())
+  entries = (shown.ranked.size + shown.unranked.size).with_noun("entry", "entries")
+  mean = if shown.mean is some(overall) { " · overall mean {overall.rounded()}" } else { "" }
+  """
+    <text x="{margin}" y="46" font-size="28" font-weight="bold">{shown.category.title}</text>
+    <text x="{margin}" y="68" fill="#5b6670">{entries} · {votes.with_noun("vote", "votes")}{mean}</text>
+
+    """
+}
+
+fn column_heads(layout: Layout) -> Html {
+  var key = List<Html>()
+  for rating in 1..=5 {
+    (fill, ink) = paint(rating)
+    x = (rating - 3) * 36
+    key.push("""
+      <rect x="{x - 18}" y="-44" width="36" height="18" fill="{fill}"/><text x="{x}" y="-31" fill="{ink}">{rating}</text>
+
+      """)
+  }
+
+  for quarter in -2..=2 {
+    x = quarter * half_bar / 2
+    key.push("<text x='{x}'>{quarter.abs() * 50}%</text>\n")
+  }
+
+  left = -layout.center()
+  """
+    <g transform="translate({layout.center()} {first_row_top - 10})" font-size="12" fill="#5b6670">
+    <text x="{left + margin}">Place</text><text x="{left + title_left}">Entry</text>
+    <text x="-98" y="-31" text-anchor="end">← low ratings</text><text x="98" y="-31">high ratings →</text>
+    <g text-anchor="middle">{key}</g>
+    <g text-anchor="end"><text x="{votes_right}">Votes</text><text x="{average_right}">Average</text><text x="{score_right}">Score</text></g>
+    <text x="{strip_left + strip_width / 2 - 24}" text-anchor="middle">Plausible places (best at left)</text>
+    <line x1="{left + margin - 8}" x2="{right_edge - margin + 8}" y1="10" y2="10" stroke="#9aa3ab"/>
+    </g>
+
+    """
+}
+
+// Draws a row's band and grid lines, and then its cells, around the middle of the row.
+fn row_at(layout: Layout, top: Int, index: Int, cells: Html) -> Html {
+  half = row_height / 2
+  band = if index % 2 == 0 { "#f6f7f8" } else { "none" }
+  grid = [-2, -1, 1, 2].map(quarter => "M{quarter * half_bar / 2} {-half}v{row_height}").join("")
+  """
+    <g transform="translate({layout.center()} {top + half})">
+    <rect x="{margin - 8 - layout.center()}" y="{-half}" width="{layout.width() - 2 * margin + 16}" height="{row_height}" fill="{band}"/>
+    <path d="{grid}" stroke="#e3e6e9"/><path d="M0 {-half}v{row_height}" stroke="#1f2933"/>
+    {cells}</g>
+
+    """
+}
+
+fn ranked_cells(layout: Layout, row: Ranked) -> Html {
+  """
+    <text x="{title_left - 20 - layout.center()}" y="5" text-anchor="end" font-weight="bold">{row.place_label()}</text>
+    {title_cell(layout, row.title)}{rating_bar(row.tally)}{vote_cells(row.tally)}
+    <text x="{score_right}" y="5" text-anchor="end" font-weight="bold">{row.score.rounded().text()}</text>
+    <text x="{plausible_right}" y="5" text-anchor="end">{row.plausible_label()}</text>
+    {place_strip(layout, row)}
+    """
+}
+
+fn unranked_heading(layout: Layout, top: Int, rules: Rules) -> Html {
+  """
+    <text x="{margin}" y="{top + row_height - 2}" font-size="12" fill="#5b6670">Unranked, with fewer than {rules.min_votes.with_noun("vote", "votes")}</text>
+    <line x1="{margin - 8}" x2="{layout.width() - margin + 8}" y1="{top + row_height + 8}" y2="{top + row_height + 8}" stroke="#9aa3ab"/>
+
+    """
+}
+
+fn unranked_cells(layout: Layout, row: Unranked) -> Html {
+  faded: Html = if row.tally.votes() > 0 {
+    "<g opacity='0.6'>{rating_bar(row.tally)}</g>"
+  } else {
+    "<text x='8' y='4' font-size='12' font-style='italic'>no votes</text>"
+  }
+
+  """
+    <g fill="#5b6670"><text x="{title_left - 20 - layout.center()}" y="5" text-anchor="end">{absent}</text>
+    {title_cell(layout, row.title)}{faded}{vote_cells(row.tally)}</g>
+
+    """
+}
+
+// The whole title is a tooltip, in case it was shortened.
+fn title_cell(layout: Layout, title: Str) -> Html {
+  """
+    <text x="{title_left - layout.center()}" y="5">{label.fit(title, layout.title_room)}<title>{title}</title></text>
+
+    """
+}
+
+fn vote_cells(votes: Tally) -> Html {
+  """
+    <g text-anchor="end" fill="#5b6670"><text x="{votes_right}" y="5">{votes.votes()}</text><text x="{average_right}" y="5">{average_label(votes)}</text></g>
+    """
+}
+
+fn rating_bar(votes: Tally) -> Html {
+  edges = bar.edges(votes)
+  var parts = List<Html>()
+  for rating in 1..=5 {
+    count = votes.count(rating)
+    if count == 0 { continue }
+
+    (fill, ink) = paint(rating)
+    left = edges[rating - 1]
+    width = edges[rating] - left
+    parts.push("""
+      <rect x="{pixels(left)}" y="-10" width="{pixels(width)}" height="20" fill="{fill}"><title>{count} rated it {rating}</title></rect>
+
+      """)
+    if width >= 100 * (label.width("{count}") + 2) {
+      parts.push("<text x='{pixels(left + width / 2)}' y='4' fill='{ink}'>{count}</text>\n")
+    }
+  }
+
+  "<g font-size='11' text-anchor='middle'>\n{parts}</g>\n"
+}
+
+// A line from first place to last, with the plausible ones shaded and a dot on the real one.
+fn place_strip(layout: Layout, row: Ranked) -> Html {
+  best = pixels(layout.place_x(row.plausible.best))
+  worst = pixels(layout.place_x(row.plausible.worst))
+  """
+    <path d="M{strip_left} 0h{strip_width}" stroke="#d0d5d9"/><path d="M{best} 0H{worst}" stroke="#b4a7d6" stroke-width="10" stroke-linecap="round"/>
+    <circle cx="{pixels(layout.place_x(row.place))}" r="3.5" fill="#3d2c70"/>
+
+    """
+}
+
+// In hundredths of a pixel.
+fn Layout.place_x(self, place: Int) -> Int {
+  offset = if @ranked_count > 1 { 100 * strip_width * (place - 1) / (@ranked_count - 1) } else { 0 }
+  100 * strip_left + offset
+}
+
+fn footnotes(top: Int, rules: Rules, plan: Plan) -> Html {
+  """
+    <g font-size="12" fill="#5b6670">
+    <text x="{margin}" y="{top + 30}">Bars show shares of an entry's votes, labeled with counts. The score is its average after adding {rules.pull.with_noun("vote", "votes")} at the overall mean. An = marks an exact tie.</text>
+    <text x="{margin}" y="{top + 48}">Plausible places cover the middle {resampling.coverage_percent}% of {plan.resamples.with_noun("resample", "resamples")} of the voters (seed {plan.seed}). The dot is the actual place.</text>
+    </g>
+
+    """
+}
+
+type Pixels = Decimal(2)
+
+fn pixels(hundredths: Int) -> Text { Pixels.units(hundredths).text().without_trailing_zeros() }

@@ -1,0 +1,63 @@
+import ./resampling { PlaceRange }
+import ./score { Fraction }
+
+fn ranked(title: Str, counts: [Size; 5], place: Int, plausible: PlaceRange) -> Ranked {
+  score = Fraction { numerator: 10, denominator: 3 }
+  Ranked { title, tally: Tally { counts }, score, place, is_tied: false, plausible }
+}
+
+fn winner(title: Str) -> Ranked {
+  ranked(title, [1, 2, 1, 4, 2], 1, PlaceRange { best: 1, worst: 1 })
+}
+
+fn chart_of(take ranked: List<Ranked>, take unranked: List<Unranked> = []) -> Text {
+  shown = Results { category: :art, mean: none, ranked, unranked }
+  draw(shown, Rules { min_votes: 3, pull: 5 }, Plan { seed: 42, resamples: 1000 })
+}
+
+test "each rating is drawn in its place and its color" {
+  svg = chart_of([winner("Moth")])
+  (x, width, fill, tip) = each(
+    (-84, 24, "#b3471d", "1 rated it 1"),
+    (-60, 48, "#f0a875", "2 rated it 2"),
+    (-12, 24, "#d9d7d2", "1 rated it 3"),
+    (12, 96, "#8bbddb", "4 rated it 4"),
+    (108, 48, "#1f639c", "2 rated it 5"),
+  )
+  expect svg.contains(
+    "<rect x=\"{x}\" y=\"-10\" width=\"{width}\" height=\"20\" fill=\"{fill}\"><title>{tip}<"
+  )
+}
+
+test "a row shows its plausible places in words and on the strip" {
+  middle = ranked("Kelp", [0, 0, 3, 0, 0], 2, PlaceRange { best: 1, worst: 3 })
+  last = ranked("Zinc", [3, 0, 0, 0, 0], 3, PlaceRange { best: 3, worst: 3 })
+  svg = chart_of([winner("Moth"), middle, last])
+  expect svg.contains(">1–3<") and svg.contains(">3.333<")
+  expect svg.contains("M{strip_left} 0H{strip_left + strip_width}")
+  expect svg.contains("<circle cx=\"{strip_left + strip_width / 2}\"")
+  expect svg.contains("middle 90% of 1,000 resamples of the voters (seed 42)")
+}
+
+test "unranked entries are shown under their heading, with no place" {
+  thin = Unranked { title: "Thin", tally: Tally { counts: [0, 0, 0, 0, 2] } }
+  svg = chart_of([winner("Moth")], [thin, Unranked { title: "Unplayed", tally: Tally {} }])
+  (above, rest) = svg.cut_text("Unranked, with fewer than 3 votes")
+  below = rest else panic("there's no heading")
+  expect above.contains("Moth") and below.contains("Thin") and below.contains("2 rated it 5")
+  expect below.contains("Unplayed") and below.contains("no votes")
+  expect not below.contains("<circle")
+  expect not chart_of([winner("Moth")]).contains("Unranked")
+}
+
+test "a title can't add markup or break the XML" {
+  svg = chart_of([winner("<script>&\u{1}")])
+  expect svg.contains("&lt;script&gt;&amp;\u{fffd}") and not svg.contains("<script")
+}
+
+test "a long title is shortened, and kept whole in its tooltip" {
+  title = "Moth".repeat(40)
+  expect chart_of([winner(title)]).contains("…<title>{title}</title>")
+}
+
+expect chart_of([]).contains("0 entries · 0 votes")
