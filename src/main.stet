@@ -4,32 +4,56 @@
 import cli
 import io
 import system
+import ./chart
 import ./input
 import ./jam { Category }
 import ./ranking { Rules }
 import ./report
 import ./resampling { Plan, Resamples }
-import ./results
+import ./results { Results }
 import ./score { Positive, Pull }
 import ./screening
 
-// Ranks a game jam's entries for fun, art and theme.
+// Ranks a game jam's entries for fun, art and theme, and saves a chart for each.
 data Options {
   ballots: cli.File,            // CSV with the columns voter, entry, time, fun, art and theme
   entries: cli.File,            // CSV with the columns entry and team
+  out: cli.File?,               // folder for fun.svg, art.svg and theme.svg (default: charts)
   min_votes: Positive = 3,      // votes that an entry needs to be ranked in a category
   pull: Pull = 5,               // imaginary votes at the overall mean that each entry is given
   seed: Int = 1,                // chooses the resamples, and never changes a score or a place
   resamples: Resamples = 1000,  // how many times to resample the voters
 }
 
-Options is cli.Cli { ballots as "BALLOTS", entries as "ENTRIES" }
+Options is cli.Cli {
+  ballots as "BALLOTS", entries as "ENTRIES", out as "-o --out DIR"
+}
 
 type Failure = bad_input(Text) | write_failed(Text)
 
 fn read_text(file: cli.File) -> Text {
   io.read_text(file.path()) catch e { fail Failure.bad_input(e.unquoted()) }
 }
+
+fn save_charts(options: Options, all_results: [Results], rules: Rules, plan: Plan) {
+  folder: Path = options.out?.path() else "charts"
+  io.make_folders(folder)
+  _lock = io.lock("{folder}/")  // Two runs at once mustn't leave a mix of their charts.
+
+  for shown in all_results {
+    path = chart_path(folder, shown.category)
+    if io.is_same_file(path, options.ballots.path())
+        or io.is_same_file(path, options.entries.path()) {
+      fail Failure.bad_input("{shown.category.name}.svg would overwrite an input")
+    }
+  }
+
+  for shown in all_results {
+    io.save(chart_path(folder, shown.category), chart.draw(shown, rules, plan))
+  }
+}
+
+fn chart_path(folder: Path, category: Category) -> Path { "{folder}/{category.name}.svg" }
 
 fn run(options: Options) {
   entries_text = read_text(options.entries)
@@ -48,6 +72,10 @@ fn run(options: Options) {
   all_results = Category.all.map(category => {
     results.of_category(screened.counted, entries, category, rules, plan)
   })
+
+  save_charts(options, all_results, rules, plan) catch io.Error(e) {
+    fail Failure.write_failed(e.unquoted())
+  }
 
   io.with_stdout(add => {
     add(report.summary(screened))

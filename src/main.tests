@@ -1,6 +1,8 @@
 // These tests run the real main on a simulated machine.
 import tasks
-import server/scenarios { CommandResult, run_command, start_command, write_file }
+import server/scenarios {
+  CommandResult, check_concurrent, read_file, run_command, start_command, write_file,
+}
 
 const entries_csv = "entry,team\nMoth,ann\nKelp,bo;cy\nZinc,\nAxle,dee\n"
 
@@ -81,6 +83,47 @@ test "bad input is reported with its file and line" with scenarios {
     expect run_command("zero e")
       == refusal("zero: line 11: expected 1 to 5 or an empty cell for art, but got \"0\"")
   })
+}
+
+test "each category's chart is saved, in charts/ unless another folder is named" with scenarios {
+  (option, folder) = each(("", "charts"), (" -o new/place", "new/place"))
+  with_tool(() => {
+    expect run_command("b e{option}").exit_code == 0
+    for category in Category.all {
+      svg = read_file("{folder}/{category.name}.svg") else panic("the chart is missing")
+      expect svg.contains("<title>{category.title} ratings</title>")
+    }
+  })
+}
+
+test "bad input leaves the earlier charts alone" with scenarios {
+  with_tool(() => {
+    expect run_command("b e").exit_code == 0
+    before = read_file("charts/fun.svg")
+    write_file("b", "{ballots_csv}\nfay,Moth,2027-01-03T10:00:00Z,1,1,9")
+    expect run_command("b e").exit_code == 2
+    expect read_file("charts/fun.svg") == before
+  })
+}
+
+test "a chart never overwrites an input" with scenarios {
+  with_tool(() => {
+    write_file("theme.svg", ballots_csv)
+    expect run_command("theme.svg e -o .") == refusal("theme.svg would overwrite an input")
+    expect read_file("theme.svg") == ballots_csv and read_file("fun.svg") is none
+  })
+}
+
+test "a chart that can't be saved is reported" with scenarios {
+  with_tool(() => {
+    write_file("taken", "")
+    refused = run_command("b e -o taken")
+    expect refused.exit_code == 3 and refused.stdout == "" and refused.stderr.contains("taken")
+  })
+}
+
+test "two runs at once act as if one ran after the other" with scenarios {
+  with_tool(() => check_concurrent("b e --resamples 2", "b e --resamples 3"))
 }
 
 // Changes one byte of the ballots, or truncates them there.

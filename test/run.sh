@@ -27,6 +27,8 @@ END
 expect_exit 0 "$PROGRAM" ballots.csv entries.csv --min-votes 1
 expect_text out "2 ballots: 1 counted, 0 replaced by a later one, 1 for the voter's own team"
 expect_text out '1  Moth & <Flame>      1    4.000  4.000'
+expect_text charts/fun.svg 'Moth &amp; &lt;Flame&gt;'
+expect_text charts/art.svg 'no votes'
 
 expect_exit 2 "$PROGRAM" missing entries.csv
 expect_text err 'no such file or folder'
