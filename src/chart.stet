@@ -27,7 +27,7 @@ const first_row_top = 144
 const row_height = 28
 
 // These are measured from the bars' center line, to the right end of each column.
-const votes_right = half_bar + 56
+const votes_right = half_bar + 68
 const average_right = votes_right + 66
 const score_right = average_right + 60
 const plausible_right = score_right + 90
@@ -95,7 +95,7 @@ fn column_heads(layout: Layout) -> Html {
     (fill, ink) = paint(rating)
     x = (rating - 3) * 36
     key.push("""
-      <rect x="{x - 18}" y="-44" width="36" height="18" fill="{fill}"/><text x="{x}" y="-31" fill="{ink}">{rating}</text>
+      <rect x="{x - 18}" y="-44" width="36" height="18" fill="{fill}"/><text x="{x}" y="-31" fill="{ink}">{rating}★</text>
 
       """)
   }
@@ -152,15 +152,15 @@ fn unranked_heading(layout: Layout, top: Int, rules: Rules) -> Html {
 }
 
 fn unranked_cells(layout: Layout, row: Unranked) -> Html {
-  faded: Html = if row.tally.votes() > 0 {
-    "<g opacity='0.6'>{rating_bar(row.tally)}</g>"
+  drawn: Html = if row.tally.votes() > 0 {
+    rating_bar(row.tally)
   } else {
     "<text x='8' y='4' font-size='12' font-style='italic'>no votes</text>"
   }
 
   """
     <g fill="#5b6670"><text x="{title_left - 20 - layout.center()}" y="5" text-anchor="end">{absent}</text>
-    {title_cell(layout, row.title)}{faded}{vote_cells(row.tally)}</g>
+    {title_cell(layout, row.title)}{drawn}{vote_cells(row.tally)}</g>
 
     """
 }

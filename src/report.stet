@@ -5,8 +5,9 @@ import ./screening { Screened }
 
 pub fn summary(screened: Screened) -> Text {
   total = screened.counted.size + screened.own_team + screened.replaced
-  "{total.with_noun("ballot", "ballots")}: {screened.counted.size} counted, "
-    + "{screened.replaced} replaced by a later one, {screened.own_team} for the voter's own team\n"
+  "{total.with_noun("ballot", "ballots")}: {screened.counted.size.with_commas()} counted, "
+    + "{screened.replaced.with_commas()} replaced by a later one, "
+    + "{screened.own_team.with_commas()} for the voter's own team\n"
 }
 
 pub fn standings(shown: Results) -> Text {
