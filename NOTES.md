@@ -16,10 +16,21 @@ SPEC.md is silent on these. Each has the answer that the program uses today.
 1. I get one say on each entry: my latest ballot, and no other.
 2. Nobody's vote for their own team counts.
 3. A question that I skipped is no vote at all, and never a low one.
-4. A few lucky votes don't beat broad support: a score lies between the entry's own average and the
-   overall mean, and more votes move it toward the entry's own.
+4. A few lucky votes weigh less than broad support: a score lies between the entry's own average and
+   the overall mean, and more votes move it toward the entry's own.
 5. My place is one more than the number of ranked entries that scored higher, so exact ties share it.
    An entry with too few votes is shown, has no place, and takes nobody else's.
 6. The bars are honest: low ratings go left, high ones go right, neutral ones straddle the center
    evenly, and each is as wide as its share of the votes.
 7. The same ballots and seed give the same ranges, and my range includes my place.
+
+## Other rules
+- Tied entries are listed by title, and so are unranked ones, which show an average but no score.
+- A repeated vote for one's own team is reported as an own-team vote, and not as a replaced one.
+- A team's members may be separated by semicolons, commas or line breaks, so a voter's name that has
+  one of those is refused. A team may be empty, and a person may be on several.
+- The minimum isn't applied again in a resample. A ranked entry that draws no votes scores the mean.
+- Someone who never answered a category's question isn't resampled in it.
+- Every bar has the same scale, 100% to each side. A very long title is shortened, with a tooltip.
+- Bad input changes no chart, and a chart never overwrites an input. Each chart is saved whole, but a
+  run that fails while saving may leave older charts beside newer ones.

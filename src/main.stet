@@ -1,4 +1,4 @@
-// jam-bars BALLOTS ENTRIES
+// jam-bars [options] BALLOTS ENTRIES
 //
 // This is the only module that touches files. The rest take values and return values.
 import cli
