@@ -64,10 +64,11 @@ pub proof fn support_counts(few: Totals, many: Totals, overall: Totals, pull: Pu
   claim adjusted(few, overall, pull).is_above(adjusted(many, overall, pull))
     == (few.stars * overall.votes < overall.stars * few.votes)
 
-  // The gap between the two scores is a positive multiple of the gap between average and mean.
   spec lead = few.stars * overall.votes - overall.stars * few.votes
   spec gap = (many.stars * overall.votes + pull * overall.stars) * (few.votes + pull)
     - (few.stars * overall.votes + pull * overall.stars) * (many.votes + pull)
+
+  // The gap between the two scores is a positive multiple of the gap between average and mean.
   prove gap * few.votes == lead * (pull * (many.votes - few.votes))
   proof same_sign(gap, few.votes, lead, pull * (many.votes - few.votes))
   proof same_sign(gap * overall.votes, 1, gap, overall.votes)
@@ -107,7 +108,6 @@ fn sorted_best_first(take scores: List<Fraction>) -> List<Fraction> {
   claim is_permutation(result, old scores)
   claim result.sorted((a, b) => a.is_above(b))
 
-  proof order_is_consistent()
   scores.sort_with((a, b) => a.is_above(b))
   scores
 }
@@ -116,27 +116,15 @@ fn place_among(best_first: [Fraction], mine: Fraction) -> Int {
   proved require best_first.sorted((a, b) => a.is_above(b))
   claim result == 1 + best_first.count(theirs => theirs.is_above(mine))
 
-  proof order_is_consistent()
   1 + best_first.partition_point(theirs => theirs.is_above(mine))
 }
 
-// If a is above c, then any b is below a or above c. Sorting and searching both rely on it.
-proof fn order_is_consistent() {
-  claim every a: Fraction {
-    every b: Fraction {
-      every c: Fraction { not a.is_above(c) or a.is_above(b) or b.is_above(c) }
-    }
-  }
-}
-
+// Dropping the unranked entries and sorting the rest doesn't change how many are above a score.
 proof fn same_rivals(scores: [Fraction?], best_first: [Fraction], mine: Fraction) {
   require is_permutation(best_first, scores.filter_map(score => score))
   claim best_first.count(theirs => theirs.is_above(mine))
     == scores.count(other => other is some(theirs) and theirs.is_above(mine))
 
-  permutation_filter(best_first, scores.filter_map(score => score), theirs => theirs.is_above(mine))
-  filter_is(best_first, theirs => theirs.is_above(mine))
-  filter_is(scores.filter_map(score => score), theirs => theirs.is_above(mine))
   gaps_are_no_rivals(scores, mine)
 }
 

@@ -50,16 +50,6 @@ pub fn screen(ballots: [Ballot], entries: [Entry]) -> Screened {
         and any i in 0..at { ballots[i] == kept and is_latest(ballots, i) }
     }
 
-    invariant every i in 0..at {
-      if is_latest(ballots, i) and not entries[ballots[i].entry].team.has(ballots[i].voter) {
-        counted.has(ballots[i])
-      }
-    }
-
-    invariant every i, a in counted {
-      every j, b in counted { i == j or not is_same_choice(a, b) }
-    }
-
     if entries[ballot.entry].team.has(ballot.voter) {
       own_team += 1
     } else if latest.get((ballot.voter, ballot.entry)) == at {

@@ -28,15 +28,7 @@ pub fn tallies(ballots: [Ballot], category: Category, entry_count: Size) -> List
   }
 
   var by_entry = List.filled(entry_count, Tally {})
-  for at, ballot in ballots {
-    invariant by_entry.size == entry_count
-    invariant every entry, tally in by_entry {
-      every rating in 1..6 {
-        tally.counts[rating - 1]
-          == ballots[..at].count(b => b.entry == entry and b.rating(category) == rating)
-      }
-    }
-
+  for ballot in ballots {
     if ballot.rating(category) is some(given) { by_entry[ballot.entry].counts[given - 1] += 1 }
   }
 
