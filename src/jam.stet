@@ -24,6 +24,11 @@ pub data Ballot {
 
 // Returns none if the voter skipped this question.
 pub fn Ballot.rating(self, category: Category) -> Rating? {
+  // Every claim about a category's votes reads them through this, so it mustn't mix up two answers.
+  claim if category is :fun { result == @fun }
+  claim if category is :art { result == @art }
+  claim if category is :theme { result == @theme }
+
   match category {
     :fun => @fun
     :art => @art

@@ -9,6 +9,12 @@ pub data Rank { score: Fraction, place: Int }
 pub fn ranks(totals: [Totals], rules: Rules) -> List<Rank?> {
   claim result.size == totals.size
   claim every entry, own in totals { (result[entry] is none) == (own.votes < rules.min_votes) }
+  claim every entry, rank in result {
+    if rank is some(mine) {
+      mine.score == score.adjusted(totals[entry], overall(totals), rules.pull)
+    }
+  }
+
   claim every rank in result {
     if rank is some(mine) {
       mine.place
@@ -52,5 +58,8 @@ fn rank_of(adjusted: Fraction?, place: Int?) -> Rank? {
 }
 
 pub fn overall(totals: [Totals]) -> Totals {
+  claim result.votes == totals.sum(own => own.votes)
+  claim result.stars == totals.sum(own => own.stars)
+
   Totals { votes: totals.sum(own => Int(own.votes)), stars: totals.sum(own => Int(own.stars)) }
 }

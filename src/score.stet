@@ -25,6 +25,11 @@ pub fn Fraction.rounded(self) -> Thousandths {
 pub data Totals { votes: Size = 0, stars: Size = 0 }
 
 pub fn Totals.average(self) -> Fraction? {
+  claim (result is none) == (@votes == 0)
+  claim if result is some(average) {
+    average.numerator == @stars and average.denominator == @votes
+  }
+
   Fraction { numerator: @stars, denominator: try Positive.of(@votes) }
 }
 

@@ -10,6 +10,9 @@ pub fn Tally.count(self, rating: Rating) -> Size { @counts[rating - 1] }
 pub fn Tally.votes(self) -> Size { @count(1) + @count(2) + @count(3) + @count(4) + @count(5) }
 
 pub fn Tally.totals(self) -> Totals {
+  claim result.votes == @counts.sum()
+  claim result.stars == range_list(1, 6).sum(rating => rating * @counts[rating - 1])
+
   stars = @count(1) + 2 * @count(2) + 3 * @count(3) + 4 * @count(4) + 5 * @count(5)
   Totals { votes: @votes(), stars }
 }
