@@ -5,6 +5,8 @@ pub data Rules { min_votes: Positive, pull: Pull }
 
 pub data Rank { score: Fraction, place: Int }
 
+pub spec fn ranked_count(all: [Rank?]) -> Int { all.count(rank => rank is not none) }
+
 // Returns each entry's rank, or none if it has too few votes.
 pub fn ranks(totals: [Totals], rules: Rules) -> List<Rank?> {
   claim result.size == totals.size
@@ -20,6 +22,10 @@ pub fn ranks(totals: [Totals], rules: Rules) -> List<Rank?> {
       mine.place
         == 1 + result.count(other => other is some(theirs) and theirs.score.is_above(mine.score))
     }
+  }
+
+  claim every rank in result {
+    if rank is some(mine) { 1 <= mine.place <= ranked_count(result) }
   }
 
   ranks_of(totals, totals.map(own => own.votes >= rules.min_votes), rules.pull)
@@ -44,6 +50,12 @@ pub fn ranks_of(totals: [Totals], is_ranked: [Bool], pull: Pull) -> List<Rank?> 
     }
   }
 
+  claim every rank in result {
+    if rank is some(mine) { 1 <= mine.place <= ranked_count(result) }
+  } by {
+    if rank is some(mine) { is_not_its_own_rival(result, mine) }
+  }
+
   everyone = overall(totals)
   scores: List<Fraction?> = List.filled_by(totals.size, entry => {
     if is_ranked[entry] { score.adjusted(totals[entry], everyone, pull) } else { none }
@@ -62,4 +74,10 @@ pub fn overall(totals: [Totals]) -> Totals {
   claim result.stars == totals.sum(own => own.stars)
 
   Totals { votes: totals.sum(own => Int(own.votes)), stars: totals.sum(own => Int(own.stars)) }
+}
+
+proof fn is_not_its_own_rival(all: [Rank?], mine: Rank) {
+  require all.has(mine)
+  claim all.count(other => other is some(theirs) and theirs.score.is_above(mine.score))
+    < ranked_count(all)
 }

@@ -4,7 +4,7 @@
 import parallel
 import random
 import ./jam { Ballot, Category, Person, Rating }
-import ./ranking { Rank }
+import ./ranking { Rank, ranked_count }
 import ./score { Pull, Totals }
 
 pub type Resamples = Int where 1 <= it <= 100_000
@@ -18,6 +18,9 @@ pub const coverage_percent = 90
 
 data Vote { entry: Size, rating: Rating }
 
+// Each entry's place in one resample, or none if it's unranked.
+type Outcome = List<Int?>
+
 // Returns a range for each entry that has a rank.
 pub fn plausible_places(
   counted: [Ballot],
@@ -26,31 +29,74 @@ pub fn plausible_places(
   pull: Pull,
   plan: Plan,
 ) -> List<PlaceRange?> {
+  proved require every rank in ranks {
+    if rank is some(actual) { 1 <= actual.place <= ranked_count(ranks) }
+  }
+
+  // A range holds the real place, and only places that exist.
   claim result.size == ranks.size
   claim every entry, rank in ranks {
     if rank is some(actual) {
-      result[entry] is some(range) and range.best <= actual.place <= range.worst
+      result[entry] is some(range)
+        and 1 <= range.best <= actual.place <= range.worst <= ranked_count(ranks)
     } else {
       result[entry] is none
     }
   }
 
-  voters = votes_by_voter(counted, category)
+  // It's the middle of that entry's own places in the resamples.
+  claim every entry, rank in ranks {
+    if rank is some(actual) {
+      result[entry] == middle_range(
+        places_of(resample(counted, category, ranks, pull, plan), entry),
+        actual.place,
+      )
+    }
+  }
 
-  // The same entries compete every time. Applying the minimum again would drop a thinly supported
-  // entry from its worst resamples, and flatter everyone else.
-  is_ranked = ranks.map(rank => rank is not none)
-  outcomes = parallel.filled_by(plan.resamples, index => {
-    var rng = random.stream(plan.seed, index)
-    totals = resampled_totals(voters, ranks.size, edit rng)
-    ranking.ranks_of(totals, is_ranked, pull).map(rank => rank?.place)
-  })
-
+  outcomes = resample(counted, category, ranks, pull, plan)
   List.filled_by(ranks.size, entry => {
-    ranks[entry].map(
-      actual => middle_range(outcomes.filter_map(places => places[entry]), actual.place)
-    )
+    ranks[entry].map(actual => middle_range(places_of(outcomes, entry), actual.place))
   })
+}
+
+fn places_of(outcomes: [Outcome], entry: Size) -> List<Int> {
+  outcomes.filter_map(places => places[entry])
+}
+
+// The same entries compete every time. Applying the minimum again would drop a thinly supported
+// entry from its worst resamples, and flatter everyone else.
+spec fn has_same_rivals(places: Outcome, ranks: [Rank?]) -> Bool {
+  places.size == ranks.size and every entry, rank in ranks {
+    if rank is none {
+      places[entry] is none
+    } else {
+      places[entry] is some(place) and 1 <= place <= ranked_count(ranks)
+    }
+  }
+}
+
+fn resample(
+  counted: [Ballot],
+  category: Category,
+  ranks: [Rank?],
+  pull: Pull,
+  plan: Plan,
+) -> List<Outcome> {
+  claim result.size == plan.resamples
+  claim every places in result { has_same_rivals(places, ranks) }
+
+  voters = votes_by_voter(counted, category)
+  parallel.filled_by(plan.resamples, index => {
+    var rng = random.stream(plan.seed, index)
+    rerank(resampled_totals(voters, ranks.size, edit rng), ranks, pull)
+  })
+}
+
+fn rerank(totals: [Totals], ranks: [Rank?], pull: Pull) -> Outcome {
+  claim has_same_rivals(result, ranks)
+
+  ranking.ranks_of(totals, ranks.map(rank => rank is not none), pull).map(rank => rank?.place)
 }
 
 // Lists the voters by name, so that the order of the file's rows can't change what a seed draws.
@@ -81,6 +127,20 @@ fn resampled_totals(voters: [List<Vote>], entry_count: Size, edit rng: random.Rn
 // Leaves out the luckiest and unluckiest places, but never the one that really happened.
 fn middle_range(take places: List<Int>, actual: Int) -> PlaceRange {
   require places.size > 0
+
+  claim result.best <= actual <= result.worst
+  claim result.best == actual or (old places).has(result.best)
+  claim result.worst == actual or (old places).has(result.worst)
+
+  // At most a twentieth of the places are beyond each end.
+  claim 20 * (old places).count(place => place < result.best) <= old places.size
+  claim 20 * (old places).count(place => place > result.worst) <= old places.size
+
+  // Moving either end inward would leave out the real place, or more than that twentieth.
+  claim result.best == actual
+    or 20 * (old places).count(place => place <= result.best) > old places.size
+  claim result.worst == actual
+    or 20 * (old places).count(place => place >= result.worst) > old places.size
 
   places.sort()
   tail = places.size * (100 - coverage_percent) / 200
