@@ -1,10 +1,11 @@
 // Puts together one category's results, in the order that they're shown.
 import unicode
 import ./jam { Ballot, Category, Entry }
-import ./ranking { Rules }
+import ./measures { Measures, is_mean_of, is_score_of, measure }
+import ./ranking { Rank, Rules }
 import ./resampling { PlaceRange, Plan }
 import ./score { Fraction }
-import ./tally { Tally }
+import ./tally { Tally, cast_for, votes_in }
 
 pub data Results {
   category: Category,
@@ -24,6 +25,18 @@ pub data Ranked {
 
 pub data Unranked { title: Text, tally: Tally }
 
+// Its place follows from the scores, it's marked as tied just if another row has that place, and
+// its range holds that place and only places that exist.
+pub spec fn Ranked.is_placed_among(self, all: [Ranked]) -> Bool {
+  @place == 1 + all.count(other => other.score.is_above(@score))
+    and @is_tied == (all.count(other => other.place == @place) > 1)
+    and 1 <= @plausible.best <= @place <= @plausible.worst <= all.size
+}
+
+pub spec fn titles_of(ranked: [Ranked], unranked: [Unranked]) -> [Text] {
+  ranked.map(row => row.title) + unranked.map(row => row.title)
+}
+
 // `counted` holds the ballots that passed screening.
 pub fn of_category(
   counted: [Ballot],
@@ -32,36 +45,128 @@ pub fn of_category(
   rules: Rules,
   plan: Plan,
 ) -> Results {
-  tallies = tally.tallies(counted, category, entries.size)
-  totals = tallies.map(each => each.totals())
-  ranks = ranking.ranks(totals, rules)
-  ranges = resampling.plausible_places(counted, category, ranks, rules.pull, plan)
+  claim result.category == category and is_mean_of(result.mean, counted, category)
 
-  var holders = Map<Int, Int>()
-  for place in ranks.filter_map(rank => rank?.place) { holders.increment(place) }
+  // Every entry is shown exactly once.
+  claim is_permutation(titles_of(result.ranked, result.unranked), entries.map(entry => entry.title))
 
-  var ranked = List<Ranked>(), unranked = List<Unranked>()
-  for at, entry in entries {
-    if ranks[at] is some(rank) {
-      ranked.push(Ranked {
-        title: entry.title,
-        tally: tallies[at],
-        score: rank.score,
-        place: rank.place,
-        is_tied: holders[rank.place] > 1,
-        plausible: ranges[at] else panic("a ranked entry has a range"),
-      })
-    } else {
-      unranked.push(Unranked { title: entry.title, tally: tallies[at] })
+  // Each row has the numbers of the entry that it names, and is ranked just if it has enough votes.
+  claim every row in result.ranked {
+    any at, entry in entries {
+      row.title == entry.title
+        and row.tally.is_of(counted, category, at)
+        and votes_in(cast_for(counted, at), category) >= rules.min_votes
+        and is_score_of(row.score, counted, category, at, rules.pull)
+        and measure(counted, entries.size, category, rules, plan).ranges[at] == row.plausible
     }
   }
 
+  claim every row in result.unranked {
+    any at, entry in entries {
+      row.title == entry.title
+        and row.tally.is_of(counted, category, at)
+        and votes_in(cast_for(counted, at), category) < rules.min_votes
+    }
+  }
+
+  claim every row in result.ranked { row.is_placed_among(result.ranked) }
+  claim result.ranked.sorted((a, b) => a.place < b.place)
+
+  found = measure(counted, entries.size, category, rules, plan)
+  (ranked, unranked) = rows(entries, found)
+  spec unsorted = ranked
+  sorted = by_place(ranked)
+  prove every row in sorted { row.is_placed_among(sorted) } by {
+    same_counts(unsorted, found.ranks, row)
+    order_is_ignored(sorted, unsorted, row)
+  }
+
+  Results { category, mean: found.mean, ranked: sorted, unranked: by_title(unranked) }
+}
+
+spec fn Ranked.rank(self) -> Rank { Rank { score: @score, place: @place } }
+
+fn rows(entries: [Entry], found: Measures) -> (List<Ranked>, List<Unranked>) {
+  proved require found.ranks.size == entries.size
+    and found.tallies.size == entries.size
+    and found.ranges.size == entries.size
+
+  claim is_permutation(titles_of(result.0, result.1), entries.map(entry => entry.title))
+  claim result.0.map(row => row.rank()) == found.ranks.filter_map(rank => rank)
+  claim every row in result.0 {
+    any at, entry in entries {
+      row.title == entry.title
+        and row.tally == found.tallies[at]
+        and found.ranks[at] == row.rank()
+        and found.ranges[at] == row.plausible
+    }
+  }
+
+  claim every row in result.0 {
+    row.is_tied == (found.ranks.count(rank => rank?.place == row.place) > 1)
+  }
+
+  claim every row in result.1 {
+    any at, entry in entries {
+      row.title == entry.title and row.tally == found.tallies[at] and found.ranks[at] is none
+    }
+  }
+
+  holders = holders_by_place(found.ranks)
+  var ranked = List<Ranked>(), unranked = List<Unranked>()
+  for at, entry in entries {
+    invariant is_permutation(titles_of(ranked, unranked), entries[..at].map(each => each.title))
+    invariant ranked.map(row => row.rank()) == found.ranks[..at].filter_map(rank => rank)
+
+    if found.ranks[at] is some(rank) {
+      ranked.push(Ranked {
+        title: entry.title,
+        tally: found.tallies[at],
+        score: rank.score,
+        place: rank.place,
+        is_tied: holders[rank.place] > 1,
+        plausible: found.ranges[at] else panic("a ranked entry has a range"),
+      })
+    } else {
+      unranked.push(Unranked { title: entry.title, tally: found.tallies[at] })
+    }
+  }
+
+  (ranked, unranked)
+}
+
+// Counts the entries that hold each place.
+fn holders_by_place(ranks: [Rank?]) -> Map<Int, Int> {
+  claim every place: Int {
+    (result.get(place) else 0) == ranks.count(rank => rank?.place == place)
+  }
+
+  var holders = Map<Int, Int>()
+  for rank in ranks {
+    if rank is some(held) { holders.increment(held.place) }
+  }
+
+  holders
+}
+
+fn by_place(take ranked: List<Ranked>) -> List<Ranked> {
+  claim is_permutation(result, old ranked)
+  claim result.sorted((a, b) => a.place < b.place)
+
   ranked.sort_by(row => (row.place, unicode.name_key(row.title)))
+  ranked
+}
+
+fn by_title(take unranked: List<Unranked>) -> List<Unranked> {
+  claim is_permutation(result, old unranked)
+
   unranked.sort_by(row => unicode.name_key(row.title))
-  Results { category, mean: ranking.overall(totals).average(), ranked, unranked }
+  unranked
 }
 
 pub fn Ranked.place_label(self) -> Text {
+  claim result.starts_with("=") == @is_tied
+
   if @is_tied { "={@place}" } else { "{@place}" }
 }
 
@@ -75,4 +180,29 @@ pub const absent = "–"
 
 pub fn average_label(votes: Tally) -> Text {
   if votes.totals().average() is some(average) { "{average.rounded()}" } else { absent }
+}
+
+// Counting among the rows is counting among the ranks that they were made from.
+proof fn same_counts(ranked: [Ranked], ranks: [Rank?], row: Ranked) {
+  require ranked.map(each => each.rank()) == ranks.filter_map(rank => rank)
+  decreases ranks.size
+
+  claim ranked.size == ranking.ranked_count(ranks)
+  claim ranked.count(other => other.score.is_above(row.score))
+    == ranks.count(other => other is some(theirs) and theirs.score.is_above(row.score))
+  claim ranked.count(other => other.place == row.place)
+    == ranks.count(rank => rank?.place == row.place)
+
+  if ranks.last() is some(last) {
+    same_counts(
+      if last is none { ranked } else { ranked[..ranked.size - 1] },
+      ranks[..ranks.size - 1],
+      row,
+    )
+  }
+}
+
+proof fn order_is_ignored(sorted: [Ranked], unsorted: [Ranked], row: Ranked) {
+  require is_permutation(sorted, unsorted)
+  claim row.is_placed_among(sorted) == row.is_placed_among(unsorted)
 }
