@@ -72,6 +72,13 @@ pub fn of_category(
   claim every row in result.ranked { row.is_placed_among(result.ranked) }
   claim result.ranked.sorted((a, b) => a.place < b.place)
 
+  // Nobody shares a place with a lower score, or is placed behind one that isn't higher.
+  claim every a in result.ranked {
+    every b in result.ranked { (a.place < b.place) == a.score.is_above(b.score) }
+  } by {
+    places_follow_scores(result.ranked)
+  }
+
   found = measure(counted, entries.size, category, rules, plan)
   (ranked, unranked) = rows(entries, found)
   spec unsorted = ranked
@@ -205,4 +212,30 @@ proof fn same_counts(ranked: [Ranked], ranks: [Rank?], row: Ranked) {
 proof fn order_is_ignored(sorted: [Ranked], unsorted: [Ranked], row: Ranked) {
   require is_permutation(sorted, unsorted)
   claim row.is_placed_among(sorted) == row.is_placed_among(unsorted)
+}
+
+proof fn places_follow_scores(all: [Ranked]) {
+  require every row in all { row.is_placed_among(all) }
+  claim every a in all {
+    every b in all { (a.place < b.place) == a.score.is_above(b.score) }
+  } by {
+    if a.score.is_above(b.score) {
+      has_no_more_rivals(all, a, b)
+    } else {
+      has_no_more_rivals(all, b, a)
+    }
+  }
+}
+
+// Whoever beats the better score beats the worse one too.
+proof fn has_no_more_rivals(all: [Ranked], better: Ranked, worse: Ranked) {
+  require not worse.score.is_above(better.score)
+  claim all.count(other => other.score.is_above(better.score))
+      + Int(all.has(better) and better.score.is_above(worse.score))
+    <= all.count(other => other.score.is_above(worse.score))
+
+  if all.last() is some(last) {
+    score.stays_above(last.score, better.score, worse.score)
+    has_no_more_rivals(all[..all.size - 1], better, worse)
+  }
 }

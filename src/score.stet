@@ -15,6 +15,10 @@ pub fn Fraction.is_above(self, other: Fraction) -> Bool {
   i128(@numerator) * other.denominator > i128(other.numerator) * @denominator
 }
 
+pub proof fn stays_above(top: Fraction, middle: Fraction, bottom: Fraction) {
+  claim if top.is_above(middle) and not bottom.is_above(middle) { top.is_above(bottom) }
+}
+
 pub type Thousandths = Decimal(3)
 
 pub fn Fraction.rounded(self) -> Thousandths {
