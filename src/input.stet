@@ -40,9 +40,21 @@ fn Problem.message(self) -> Text {
 const name_separators = ascii_set(",;\r\n")
 
 pub fn read_entries(text: Str) -> List<Entry> {
+  // The results name an entry only by its title, so their claims need a title to mean one entry.
+  claim if succeeds {
+    every i, a in result {
+      every j, b in result { i == j or a.title != b.title }
+    }
+  }
+
   var rows = open_table(text, ["entry", "team"])
   var entries = List<Entry>(), seen = Set<Text>()
   while rows.next() {
+    invariant every entry in entries { seen.has(unicode.name_key(entry.title)) }
+    invariant every i, a in entries {
+      every j, b in entries { i == j or a.title != b.title }
+    }
+
     title = cell(rows, "entry")
     if title.is_empty() { fail bad_row(rows, :blank_title) }
     if not seen.add(unicode.name_key(title)) { fail bad_row(rows, :repeated_title(title)) }

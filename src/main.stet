@@ -56,6 +56,20 @@ fn save_charts(options: Options, all_results: [Results], rules: Rules, plan: Pla
 fn chart_path(folder: Path, category: Category) -> Path { "{folder}/{category.name}.svg" }
 
 fn run(options: Options) {
+  // What's screened is what was read, and what's ranked is what passed, by the options given.
+  claim before screening.screen(cast, listed) {
+    any input.read_entries(_) returned read { identical(listed, read) }
+      and any input.read_ballots(_, _) returned read { cast == read }
+  }
+
+  claim before results.of_category(counted, listed, _, chosen_rules, chosen_plan) {
+    chosen_rules == Rules { min_votes: options.min_votes, pull: options.pull }
+      and chosen_plan == Plan { seed: options.seed, resamples: options.resamples }
+      and any screening.screen(_, teams) returned passed {
+        counted == passed.counted and identical(listed, teams)
+      }
+  }
+
   entries_text = read_text(options.entries)
   entries = input.read_entries(entries_text) catch e {
     fail Failure.bad_input("{options.entries.text()}: {e}")
