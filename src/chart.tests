@@ -1,3 +1,4 @@
+import ./chart_reader { read_chart }
 import ./resampling { PlaceRange }
 import ./score { Fraction }
 
@@ -10,8 +11,12 @@ fn winner(title: Str) -> Ranked {
   ranked(title, [1, 2, 1, 4, 2], 1, PlaceRange { best: 1, worst: 1 })
 }
 
-fn chart_of(take ranked: List<Ranked>, take unranked: List<Unranked> = []) -> Text {
-  shown = Results { category: :art, mean: none, ranked, unranked }
+fn chart_of(
+  take ranked: List<Ranked>,
+  take unranked: List<Unranked> = [],
+  mean: Fraction? = none,
+) -> Text {
+  shown = Results { category: :art, mean, ranked, unranked }
   draw(shown, Rules { min_votes: 3, pull: 5 }, Plan { seed: 42, resamples: 1000 })
 }
 
@@ -37,6 +42,29 @@ test "a row shows its plausible places in words and on the strip" {
   expect svg.contains("M{strip_left} 0H{strip_left + strip_width}")
   expect svg.contains("<circle cx=\"{strip_left + strip_width / 2}\"")
   expect svg.contains("middle 90% of 1,000 resamples of the voters (seed 42)")
+}
+
+test "tied entries are marked, and have their dots in the same place" {
+  tied = ["Kelp", "Moth"].map(title => Ranked { ..winner(title), is_tied: true })
+  last = ranked("Zinc", [3, 0, 0, 0, 0], 3, PlaceRange { best: 3, worst: 3 })
+  rows = read_chart(chart_of(tied + [last])).rows
+  expect rows.map(row => row.cells()[0].text) == ["=1", "=1", "3"]
+  expect rows.filter_map(row => row.strip()?.dot) == [0.0, 0.0, 1.0]
+}
+
+test "the heading has the overall mean if there is one, with a half rounded up" {
+  mean = Fraction { numerator: 49, denominator: 16 }  // 3.0625
+  expect read_chart(chart_of([winner("Moth")], mean: mean)).heading
+    == ["Art", "1 entry · 10 votes · overall mean 3.063"]
+  expect read_chart(chart_of([])).heading == ["Art", "0 entries · 0 votes"]
+}
+
+test "a part that's too thin for its count is still drawn, with a tooltip" {
+  row = ranked("Moth", [1, 0, 0, 0, 999], 1, PlaceRange { best: 1, worst: 1 })
+  drawn = read_chart(chart_of([row]))
+  expect drawn.bar(drawn.rows[0])[0]
+    == chart_reader.Part { rating: 1, left: -0.24, width: 0.24, tooltip: "1 rated it 1" }
+  expect drawn.rows[0].bar_labels().map(count => count.text) == ["999"]
 }
 
 test "unranked entries are shown under their heading, with no place" {
