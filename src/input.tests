@@ -57,6 +57,11 @@ test "a time may have any offset, or none for UTC" {
   expect ballots_in("cy,Moth,{written},1,1,1\n")[0].time == Moment.epoch() + 1h
 }
 
+test "a time is kept to the microsecond" {
+  ballot = ballots_in("cy,Moth,1970-01-01T00:00:00.0000019Z,1,1,1\n")[0]
+  expect ballot.time == Moment.epoch() + 1us
+}
+
 test "a time that's missing, ambiguous or impossible is refused" {
   written = each("", "1/3/2027 10:00:00", "2027-02-30T10:00:00Z", "2027-01-03")
   expect ballots_in("cy,Moth,{written},1,1,1\n") fails BadRow {

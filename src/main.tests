@@ -66,6 +66,31 @@ test "the minimum and the pull can be chosen" with scenarios {
   })
 }
 
+test "the defaults are the documented ones" with scenarios {
+  with_tool(() => {
+    expect run_command("b e").exit_code == 0
+    svg = read_file("charts/fun.svg") else panic("the chart is missing")
+    expect svg.contains("fewer than 3 votes") and svg.contains("adding 5 votes")
+    expect svg.contains("1,000 resamples of the voters (seed 1)")
+  })
+}
+
+test "respelling a name gets neither a second say nor a vote for one's own team" with scenarios {
+  with_tool(() => {
+    standings = run_command("b e").stdout.lines()[1..].join("\n")
+
+    // Bo's ballot looks later than his one at 12:00, but its offset makes it earlier.
+    write_file(
+      "b",
+      "{ballots_csv}\n BO ,moth,2027-01-03T13:30:00+02:00,1,1,1\nCy,KELP ,2027-01-04T10:00:00Z,5,5,5",
+    )
+    printed = run_command("b e").stdout
+    expect printed.lines()[0]
+      == "11 ballots: 7 counted, 2 replaced by a later one, 2 for the voter's own team"
+    expect printed.lines()[1..].join("\n") == standings
+  })
+}
+
 test "an option that's out of range is refused" with scenarios {
   option = each("--min-votes 0", "--pull 0", "--pull 1000001", "--resamples 0", "--seed x")
   with_tool(() => {
@@ -82,6 +107,30 @@ test "bad input is reported with its file and line" with scenarios {
     write_file("zero", "{ballots_csv}\nfay,Moth,2027-01-03T10:00:00Z,3,0,3")
     expect run_command("zero e")
       == refusal("zero: line 11: expected 1 to 5 or an empty cell for art, but got \"0\"")
+  })
+}
+
+test "each kind of bad row says what's wrong" with scenarios {
+  (file, row, message) = each(
+    ("e", ",fay", "line 6: the entry has no title"),
+    ("e", "MOTH,fay", `line 6: the entry "MOTH" is listed twice`),
+    ("e", "Reed,fay,gus", "a row has a different number of cells than the header, on line 6"),
+    ("b", ",Moth,2027-01-03T10:00:00Z,1,1,1", "line 11: the ballot has no voter"),
+    (
+      "b",
+      "a;b,Moth,2027-01-03T10:00:00Z,1,1,1",
+      `line 11: the voter "a;b" has a comma, a semicolon or a line break in it`,
+    ),
+    ("b", "fay,Reed,2027-01-03T10:00:00Z,1,1,1", `line 11: "Reed" isn't in the list of entries`),
+    (
+      "b",
+      "fay,Moth,noon,1,1,1",
+      `line 11: expected a time such as 2027-01-03T18:30:00Z, but got "noon"`,
+    ),
+  )
+  with_tool(() => {
+    write_file(file, if file == "e" { "{entries_csv}{row}" } else { "{ballots_csv}\n{row}" })
+    expect run_command("b e") == refusal("{file}: {message}")
   })
 }
 
@@ -107,10 +156,11 @@ test "bad input leaves the earlier charts alone" with scenarios {
 }
 
 test "a chart never overwrites an input" with scenarios {
+  (inputs, contents) = each(("theme.svg e", ballots_csv), ("b theme.svg", entries_csv))
   with_tool(() => {
-    write_file("theme.svg", ballots_csv)
-    expect run_command("theme.svg e -o .") == refusal("theme.svg would overwrite an input")
-    expect read_file("theme.svg") == ballots_csv and read_file("fun.svg") is none
+    write_file("theme.svg", contents)
+    expect run_command("{inputs} -o .") == refusal("theme.svg would overwrite an input")
+    expect read_file("theme.svg") == contents and read_file("fun.svg") is none
   })
 }
 
@@ -119,6 +169,26 @@ test "a chart that can't be saved is reported" with scenarios {
     write_file("taken", "")
     refused = run_command("b e -o taken")
     expect refused.exit_code == 3 and refused.stdout == "" and refused.stderr.contains("taken")
+  })
+}
+
+fn charts_in(folder: Str) -> List<Text> {
+  Category.all.map(
+    category => read_file("{folder}/{category.name}.svg") else panic("the chart is missing")
+  )
+}
+
+test "whatever fails, each chart is whole, and all are new if the run succeeded" with scenarios {
+  with_tool(() => {
+    expect run_command("b e --resamples 2").exit_code == 0
+    expect run_command("b e --resamples 3 -o wanted").exit_code == 0
+    earlier = charts_in("charts")
+    wanted = charts_in("wanted")
+
+    has_succeeded = simulate(() => run_command("b e --resamples 3").exit_code == 0)
+    for at, svg in charts_in("charts") {
+      expect svg == wanted[at] or (svg == earlier[at] and not has_succeeded)
+    }
   })
 }
 

@@ -33,5 +33,11 @@ expect_text charts/art.svg 'no votes'
 expect_exit 2 "$PROGRAM" missing entries.csv
 expect_text err 'no such file or folder'
 
+# Standings that can't be written mustn't pass for success. Not every system has /dev/full.
+if [ -c /dev/full ]; then
+  expect_exit 3 sh -c '"$PROGRAM" ballots.csv entries.csv > /dev/full'
+  expect_text err 'the output is incomplete'
+fi
+
 expect_exit 0 "$PROGRAM" --help
 expect_text out usage
