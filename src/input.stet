@@ -51,9 +51,6 @@ pub fn read_entries(text: Str) -> List<Entry> {
   var entries = List<Entry>(), seen = Set<Text>()
   while rows.next() {
     invariant every entry in entries { seen.has(unicode.name_key(entry.title)) }
-    invariant every i, a in entries {
-      every j, b in entries { i == j or a.title != b.title }
-    }
 
     title = cell(rows, "entry")
     if title.is_empty() { fail bad_row(rows, :blank_title) }

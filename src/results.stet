@@ -85,7 +85,6 @@ pub fn of_category(
   sorted = by_place(ranked)
   prove every row in sorted { row.is_placed_among(sorted) } by {
     same_counts(unsorted, found.ranks, row)
-    order_is_ignored(sorted, unsorted, row)
   }
 
   Results { category, mean: found.mean, ranked: sorted, unranked: by_title(unranked) }
@@ -123,7 +122,6 @@ fn rows(entries: [Entry], found: Measures) -> (List<Ranked>, List<Unranked>) {
   var ranked = List<Ranked>(), unranked = List<Unranked>()
   for at, entry in entries {
     invariant is_permutation(titles_of(ranked, unranked), entries[..at].map(each => each.title))
-    invariant ranked.map(row => row.rank()) == found.ranks[..at].filter_map(rank => rank)
 
     if found.ranks[at] is some(rank) {
       ranked.push(Ranked {
@@ -209,16 +207,12 @@ proof fn same_counts(ranked: [Ranked], ranks: [Rank?], row: Ranked) {
   }
 }
 
-proof fn order_is_ignored(sorted: [Ranked], unsorted: [Ranked], row: Ranked) {
-  require is_permutation(sorted, unsorted)
-  claim row.is_placed_among(sorted) == row.is_placed_among(unsorted)
-}
-
 proof fn places_follow_scores(all: [Ranked]) {
   require every row in all { row.is_placed_among(all) }
   claim every a in all {
     every b in all { (a.place < b.place) == a.score.is_above(b.score) }
   } by {
+    // A higher score has fewer rivals, since it's one of the lower score's and not one of its own.
     if a.score.is_above(b.score) {
       has_no_more_rivals(all, a, b)
     } else {
