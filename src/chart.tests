@@ -34,6 +34,13 @@ test "each rating is drawn in its place and its color" {
   )
 }
 
+test "the key runs from low ratings to high, as the bars do" {
+  key = read_chart(chart_of([])).heads.tags
+    .filter(tag => tag.text.ends_with("★") or tag.text.contains("ratings"))
+  expect key.sorted_by(tag => tag.number("x")).map(tag => tag.text)
+    == ["← low ratings", "1★", "2★", "3★", "4★", "5★", "high ratings →"]
+}
+
 test "a row shows its plausible places in words and on the strip" {
   middle = ranked("Kelp", [0, 0, 3, 0, 0], 2, PlaceRange { best: 1, worst: 3 })
   last = ranked("Zinc", [3, 0, 0, 0, 0], 3, PlaceRange { best: 3, worst: 3 })
