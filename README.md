@@ -58,20 +58,37 @@ A million ballots for 10,000 entries took 12 seconds and 260 MB on four cores. M
 16 bytes for each entry in each resample.
 
 ## What's proved and what's tested
-Proved, for every input:
+Proved, for every input, of each run that finishes:
 - A ballot counts exactly when it's the voter's latest for that entry and isn't for their own team,
-  so nobody is counted twice (src/screening.stet).
-- An entry's count of each rating is the number of ballots that gave it, so a skip is in none of
-  them (src/tally.stet).
-- Given the entry's totals and the overall ones, a score follows the formula above, and lies between
-  the entry's average and the mean. Of two equal averages above the mean, the one with more votes
-  wins (src/score.stet). Overflow is checked at run time.
-- An entry is ranked exactly when it has the minimum of votes, and its place is one more than the
-  number of ranked entries that scored higher, so exact ties share it (src/ranking.stet).
-- A ranked entry's plausible range holds its place (src/resampling.stet).
+  so nobody is counted twice (src/screening.stet). The command ranks just those ballots, with the
+  options that were read (src/main.stet).
+- In a category's results (src/results.stet):
+  - Every entry has exactly one row. No two entries have the same title (src/input.stet).
+  - A row's count of each rating is the number of counted ballots that gave it to that entry, so a
+    skip is in none of them.
+  - The overall mean is that of all the counted answers, and a score is the formula above, applied
+    to that entry's counted answers.
+  - An entry is ranked exactly when it has the minimum of votes. Its place is one more than the
+    number of ranked entries that scored higher, so exact ties share a place, and nothing else does.
+  - The ranked rows are in order of place, and `=` marks exactly the places that are shared.
+  - A row's plausible range is its own entry's, holds its place, and lies between 1 and the number
+    of ranked entries.
+- Given an entry's places in the resamples, its range leaves out at most 5% of them at each end, and
+  is no wider than that and its real place call for (src/resampling.stet).
+- A score lies between the entry's average and the mean. Of two equal averages above the mean, the
+  one with more votes wins (src/score.stet).
 - In a bar's layout, neutral votes are centered, low ones are to their left and high ones to their
   right, and each part is within 0.02 pixels of its share (src/bar.stet).
 
-Only tested: reading the files and matching names, adding up the totals, the resampling and where its
-ranges end, that the same ballots and seed give the same output, and turning the results into text
-and SVG. src/model.tests compares all of the printed standings with a plain model, on random jams.
+The proofs start from the ballots as they were read, and stop at the results and the bar's layout.
+These are only tested:
+- Reading the options and the files, and matching names.
+- Drawing the voters for a resample and ranking by their votes, and that the same ballots and seed
+  give the same output.
+- Listing tied and unranked entries by title.
+- Rounding, and turning the results into text and SVG. On random jams, src/model.tests compares a
+  plain model with all of the printed standings, and with the bars, places, scores, ranges and mean
+  that it reads back from each saved chart.
+- Saving, including that each chart is whole after a crash or a disk fault.
+
+Overflow and indexes are checked at run time. Nothing proves that a run can't stop at such a check.
