@@ -61,6 +61,10 @@ pub fn plausible_places(
 }
 
 fn places_of(outcomes: [Outcome], entry: Size) -> List<Int> {
+  claim if outcomes.all(places => entry < places.size and places[entry] is not none) {
+    result.size == outcomes.size and every at, place in result { outcomes[at][entry] == place }
+  }
+
   outcomes.filter_map(places => places[entry])
 }
 

@@ -7,7 +7,11 @@ pub data Tally { counts: [Size; 5] = [0; 5] }
 
 pub fn Tally.count(self, rating: Rating) -> Size { @counts[rating - 1] }
 
-pub fn Tally.votes(self) -> Size { @count(1) + @count(2) + @count(3) + @count(4) + @count(5) }
+pub fn Tally.votes(self) -> Size {
+  claim result == @counts.sum()
+
+  @count(1) + @count(2) + @count(3) + @count(4) + @count(5)
+}
 
 pub spec fn Tally.adds_up_to(self, totals: Totals) -> Bool {
   totals.votes == @counts.sum()
