@@ -91,6 +91,24 @@ test "respelling a name gets neither a second say nor a vote for one's own team"
   })
 }
 
+test "a name that looks the same gets neither a second say nor an own-team vote" with scenarios {
+  name = each("Ann\u{a0}Lee", "Ann  Lee", "Ann Lee\u{200b}", "\u{202a}Ann Lee\u{202c}")
+  with_tool(() => {
+    write_file("e", "entry,team\nMoth,Ann Lee\nKelp,bo\n")
+    write_file(
+      "b",
+      """
+        voter,entry,time,fun,art,theme
+        Ann Lee,Kelp,2027-01-03T10:00:00Z,1,1,1
+        {name},Kelp,2027-01-03T11:00:00Z,1,1,1
+        {name},Moth,2027-01-03T11:00:00Z,5,5,5
+        """,
+    )
+    expect run_command("b e").stdout.lines()[0]
+      == "3 ballots: 1 counted, 1 replaced by a later one, 1 for the voter's own team"
+  })
+}
+
 test "an option that's out of range is refused" with scenarios {
   option = each("--min-votes 0", "--pull 0", "--pull 1000001", "--resamples 0", "--seed x")
   with_tool(() => {
