@@ -1,3 +1,5 @@
+import random
+
 const header = "voter,entry,time,fun,art,theme\n"
 
 fn two_entries() -> List<Entry> { read_entries("entry,team\nMoth,ann\nCafé,bo\n") }
@@ -37,6 +39,58 @@ test "a missing column is refused" {
 test "names match whatever their case, outer spaces or way of typing an accent" {
   ballot = ballots_in(" ZOE\u{308} , cafe\u{301},2027-01-03T10:00:00Z,1,1,1\n")[0]
   expect ballot.voter == Person("zoë") and ballot.entry == 1
+}
+
+// A reader can tell each of these from the others.
+const similar_names: List<Text> = ["Ann Lee", "AnnLee", "An nLee", "Ann-Lee", "Zoë", "Zoe", "蛾 炎"]
+const spaces: List<Text> = [" ", "  ", "\t", "\u{a0}", "\u{202f}", "\u{3000}", " \u{200b} "]
+const unseen: List<Text> = ["\u{ad}", "\u{200b}", "\u{200e}", "\u{2069}", "\u{fe0f}", "\u{feff}"]
+
+// Changes only the case, the spacing, how accents are typed, and characters that can't be seen.
+fn respell(name: Str, edit rng: random.Rng) -> Text {
+  var written = ""
+  for c in unicode.nfd(" {name} ").chars {
+    if c == ' ' {
+      written.add(spaces[rng.below(spaces.size)])
+    } else {
+      written.push_char(if rng.below(2) == 0 { c } else { unicode.upper_char(c) })
+    }
+
+    if rng.below(4) == 0 { written.add(unseen[rng.below(unseen.size)]) }
+  }
+
+  if rng.below(2) == 0 { written } else { unicode.nfc(written) }
+}
+
+test "voters, members and titles match exactly when they read the same" (seed: Int) {
+  var rng = random.new(seed)
+  var listed = "entry,{respell("team", edit rng)}\n", cast = ""
+  for name in similar_names {
+    listed.add("{respell(name, edit rng)},{respell(name, edit rng)};{respell("", edit rng)}\n")
+    cast.add("{respell(name, edit rng)},{respell(name, edit rng)},2027-01-03T10:00:00Z,1,1,1\n")
+  }
+
+  entries = read_entries(listed)
+  ballots = read_ballots(header + cast, entries)
+  expect Set.of(ballots.map(ballot => ballot.voter)).size == similar_names.size
+  for at, ballot in ballots {
+    expect ballot.entry == at and entries[at].team == Set.of([ballot.voter])
+  }
+}
+
+test "a name that reads as blank, or as another entry's title, is refused" (seed: Int) {
+  var rng = random.new(seed)
+  blank = respell("", edit rng)
+  expect read_entries("entry,team\n{blank},ann\n") fails BadRow { line: 2, problem: :blank_title }
+  expect ballots_in("{blank},Moth,2027-01-03T10:00:00Z,1,1,1\n") fails BadRow {
+    line: 2,
+    problem: :blank_voter,
+  }
+
+  expect read_entries("entry,team\nNight Bus,\n{respell("Night Bus", edit rng)},\n") fails BadRow {
+    line: 3,
+    problem: :repeated_title(_),
+  }
 }
 
 test "an empty cell is a skip" {
