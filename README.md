@@ -38,8 +38,9 @@ offset. The second file lists every entry once, with its team:
     entry,team
     Moth & Flame,ada;ben
 
-Write a team's members as they're named on the ballots. Case and outer spaces don't matter. Any
-mistake, such as a rating of 0 or an entry that isn't listed, stops the run and gives its line.
+Write a team's members as they're named on the ballots. Case, extra spaces and invisible characters
+don't matter in a name or a title. Any mistake, such as a rating of 0 or an entry that isn't listed,
+stops the run and gives its line.
 
 ## How it ranks
 Votes for one's own team are removed, and only a voter's latest ballot for an entry is kept. Then,

@@ -50,11 +50,12 @@ pub fn read_entries(text: Str) -> List<Entry> {
   var rows = open_table(text, ["entry", "team"])
   var entries = List<Entry>(), seen = Set<Text>()
   while rows.next() {
-    invariant every entry in entries { seen.has(unicode.name_key(entry.title)) }
+    invariant every entry in entries { seen.has(name_key(entry.title)) }
 
     title = cell(rows, "entry")
-    if title.is_empty() { fail bad_row(rows, :blank_title) }
-    if not seen.add(unicode.name_key(title)) { fail bad_row(rows, :repeated_title(title)) }
+    key = name_key(title)
+    if key.is_empty() { fail bad_row(rows, :blank_title) }
+    if not seen.add(key) { fail bad_row(rows, :repeated_title(title)) }
     entries.push(Entry { title, team: parse_team(cell(rows, "team")) })
   }
 
@@ -64,7 +65,7 @@ pub fn read_entries(text: Str) -> List<Entry> {
 // Returns the ballots in the order of the file.
 pub fn read_ballots(text: Str, entries: [Entry]) -> List<Ballot> {
   var positions = Map<Text, Size>()
-  for position, entry in entries { positions[unicode.name_key(entry.title)] = position }
+  for position, entry in entries { positions[name_key(entry.title)] = position }
 
   var rows = open_table(text, ["voter", "entry", "time", "fun", "art", "theme"])
   var ballots = List<Ballot>()
@@ -74,15 +75,15 @@ pub fn read_ballots(text: Str, entries: [Entry]) -> List<Ballot> {
 
 fn read_ballot(row: csv.Reader, positions: Map<Text, Size>) -> Ballot {
   name = cell(row, "voter")
-  if name.is_empty() { fail bad_row(row, :blank_voter) }
+  voter = person(name) else fail bad_row(row, :blank_voter)
   if name.find_in(name_separators) is not none { fail bad_row(row, :several_voters(name)) }
 
   title = cell(row, "entry")
-  entry = positions.get(unicode.name_key(title)) else fail bad_row(row, :unknown_entry(title))
+  entry = positions.get(name_key(title)) else fail bad_row(row, :unknown_entry(title))
   written_time = cell(row, "time")
 
   Ballot {
-    voter: person(name),
+    voter,
     entry,
     time: parse_time(written_time) else fail bad_row(row, :bad_time(written_time)),
     fun: read_rating(row, :fun),
@@ -105,19 +106,25 @@ fn parse_rating(text: Str) -> Rating? { Rating.of(try text.parse_digits(10)) }
 fn parse_time(text: Str) -> Moment? { time.parse(text) else time.parse("{text}Z") }
 
 fn parse_team(names: Str) -> Set<Person> {
-  var team = Set<Person>()
-  for name in names.split_in(name_separators) {
-    if not unicode.trim(name).is_empty() { team.add(person(name)) }
-  }
-
-  team
+  Set.of(names.split_in(name_separators).filter_map(person))
 }
 
-fn person(name: Str) -> Person { Person(unicode.name_key(name)) }
+// Returns none if the name is blank.
+fn person(name: Str) -> Person? {
+  key = name_key(name)
+  if key.is_empty() { none } else { Person(key) }
+}
+
+// Names are matched by this key. Besides case, it ignores what an organizer couldn't see to
+// correct: invisible characters, and which spaces come between two words.
+fn name_key(name: Str) -> Text {
+  visible = unicode.split_where(name, unicode.is_default_ignorable).join("")
+  unicode.name_key(unicode.words(visible).join(" "))
+}
 
 fn open_table(text: Str, columns: [Str]) -> csv.Reader {
   var rows = csv.named_reader(text, ',')
-  rows.rename_columns(name => unicode.name_key(name))
+  rows.rename_columns(name_key)
   for column in columns {
     if not rows.names.any(name => name == column) { fail bad_row(rows, :missing_column(column)) }
   }

@@ -8,7 +8,7 @@ pub table Category | title: Str {
 
 pub type Rating = Int where 1 <= it <= 5
 
-// A person's name as `unicode.name_key` gives it, so that "Ann" and " ann" are equal.
+// A person's name as `input.name_key` gives it, so that "Ann" and " ann" are equal.
 pub type Person = distinct Text
 
 pub data Entry { title: Text, team: Set<Person> }
