@@ -109,6 +109,15 @@ test "a name that looks the same gets neither a second say nor an own-team vote"
   })
 }
 
+test "a team that's pasted with soft line breaks can't vote for itself" with scenarios {
+  line_break = each("\u{b}", "\u{2028}")
+  with_tool(() => {
+    write_file("e", "entry,team\nMoth,fay{line_break}ann\nKelp,\nZinc,\n")
+    expect run_command("b e").stdout.lines()[0]
+      == "9 ballots: 7 counted, 1 replaced by a later one, 1 for the voter's own team"
+  })
+}
+
 test "an option that's out of range is refused" with scenarios {
   option = each("--min-votes 0", "--pull 0", "--pull 1000001", "--resamples 0", "--seed x")
   with_tool(() => {
