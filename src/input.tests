@@ -12,6 +12,25 @@ test "a team's members are split at commas, semicolons and line breaks" {
   expect entries[1].team.is_empty()
 }
 
+test "every line break separates members, and every other space may be in a name" {
+  // These are the mandatory breaks of Unicode's line breaking rules.
+  separators = ",;\n\u{b}\u{c}\r\u{85}\u{2028}\u{2029}".char_list()
+  all_spaces = List
+    .filled_by(0x10000, code => u32(code))
+    .filter_map(code => Char.of(code))
+    .filter(c => c.is_space())
+  for between in separators + all_spaces {
+    team = read_entries("entry,team\nMoth,\"ann{between}bo\"\n")[0].team
+    row = "\"ann{between}bo\",Moth,2027-01-03T10:00:00Z,1,1,1\n"
+    if separators.has(between) {
+      expect team == Set.of([Person("ann"), Person("bo")])
+      expect ballots_in(row) fails BadRow { line: 2, problem: :several_voters(_) }
+    } else {
+      expect team == Set.of([ballots_in(row)[0].voter])
+    }
+  }
+}
+
 test "each entry needs a title of its own" {
   expect read_entries("entry,team\n ,ann\n") fails BadRow { line: 2, problem: :blank_title }
   expect read_entries("entry,team\nMoth,ann\nMOTH,bo\n") fails BadRow {
