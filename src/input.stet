@@ -35,9 +35,11 @@ fn Problem.message(self) -> Text {
   }
 }
 
-// These come between the members of a team. A voter's name can't have one, or it could never be
-// found in a team.
-const name_separators = ascii_set(",;\r\n")
+// A comma, a semicolon or any of Unicode's line breaks comes between the members of a team. A
+// voter's name can't have one, or it could never be found in a team.
+fn separates_names(c: Char) -> Bool {
+  c is ',' | ';' | '\n'..='\r' | '\u{85}' | '\u{2028}' | '\u{2029}'
+}
 
 pub fn read_entries(text: Str) -> List<Entry> {
   // The results name an entry only by its title, so their claims need a title to mean one entry.
@@ -76,7 +78,7 @@ pub fn read_ballots(text: Str, entries: [Entry]) -> List<Ballot> {
 fn read_ballot(row: csv.Reader, positions: Map<Text, Size>) -> Ballot {
   name = cell(row, "voter")
   voter = person(name) else fail bad_row(row, :blank_voter)
-  if name.find_in(name_separators) is not none { fail bad_row(row, :several_voters(name)) }
+  if name.chars.any(separates_names) { fail bad_row(row, :several_voters(name)) }
 
   title = cell(row, "entry")
   entry = positions.get(name_key(title)) else fail bad_row(row, :unknown_entry(title))
@@ -106,7 +108,7 @@ fn parse_rating(text: Str) -> Rating? { Rating.of(try text.parse_digits(10)) }
 fn parse_time(text: Str) -> Moment? { time.parse(text) else time.parse("{text}Z") }
 
 fn parse_team(names: Str) -> Set<Person> {
-  Set.of(names.split_in(name_separators).filter_map(person))
+  Set.of(unicode.split_where(names, separates_names).filter_map(person))
 }
 
 // Returns none if the name is blank.
