@@ -118,6 +118,19 @@ test "a team that's pasted with soft line breaks can't vote for itself" with sce
   })
 }
 
+test "a form may ask for a comment after each rating" with scenarios {
+  with_tool(() => {
+    write_file(
+      "b",
+      "voter,entry,time,fun,Why?,art,Why?,theme,Why?\nbo,Moth,2027-01-03T10:00:00Z,5,Yay,4,,3,Hm\n",
+    )
+    ran = run_command("b e")
+    expect ran.stderr == ""
+    expect ran.stdout.lines().filter(line => line.contains("overall mean"))
+      == ["Fun (overall mean 5.000)", "Art (overall mean 4.000)", "Theme (overall mean 3.000)"]
+  })
+}
+
 test "an option that's out of range is refused" with scenarios {
   option = each("--min-votes 0", "--pull 0", "--pull 1000001", "--resamples 0", "--seed x")
   with_tool(() => {
