@@ -47,6 +47,29 @@ test "columns are found by name, in a spreadsheet's export" {
   ]
 }
 
+// Adds columns that aren't needed to a table of one row, and shuffles them all.
+fn with_other_columns(headings: Str, row: Str, edit rng: random.Rng) -> Text {
+  others = ["Why?", "why?", "", " ", "fun notes", "team name"]
+  cells = row.split(',').list()
+  var columns = List<(Text, Text)>()
+  for at, heading in headings.split(',').list() { columns.push((heading, cells[at])) }
+  for _ in 0..rng.below(6) {
+    columns.push((others[rng.below(others.size)], "{rng.below(9)}"))
+  }
+
+  rng.shuffle(edit columns)
+  "{columns.map(column => column.0).join(",")}\n{columns.map(column => column.1).join(",")}\n"
+}
+
+test "other columns change nothing, whatever they're called and wherever they are" (seed: Int) {
+  var rng = random.new(seed)
+  expect read_entries(with_other_columns("entry,team", "Moth,ann", edit rng)) == [two_entries()[0]]
+
+  row = "cy,Café,2027-01-03T10:00:00Z,1,2,3"
+  expect read_ballots(with_other_columns(header.trim(), row, edit rng), two_entries())
+    == ballots_in(row)
+}
+
 test "a missing column is refused" {
   expect read_entries("") fails BadRow { line: 1, problem: :missing_column("entry") }
   expect read_ballots("voter,entry,time,fun,art\n", []) fails BadRow {
