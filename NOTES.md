@@ -30,6 +30,7 @@ SPEC.md is silent on these. Each has the answer that the program uses today.
 - A repeated vote for one's own team is reported as an own-team vote, and not as a replaced one.
 - A team's members may be separated by semicolons, commas or line breaks, so a voter's name that has
   one of those is refused. A team may be empty, and a person may be on several.
+- A column that's needed is refused if its heading is there twice. Other headings may repeat.
 - The minimum isn't applied again in a resample. A ranked entry that draws no votes scores the mean.
 - Someone who never answered a category's question isn't resampled in it.
 - Every bar has the same scale, 100% to each side. A very long title is shortened, with a tooltip.

@@ -7,6 +7,7 @@ import ./jam { Ballot, Category, Entry, Person, Rating }
 
 pub type Problem =
   | missing_column(Text)
+  | repeated_column(Text)
   | blank_title
   | repeated_title(Text)
   | blank_voter
@@ -24,6 +25,7 @@ BadRow is Shown {
 fn Problem.message(self) -> Text {
   match self {
     :missing_column(name) => "there's no column called \"{name}\""
+    :repeated_column(name) => "there's more than one column called \"{name}\""
     :blank_title => "the entry has no title"
     :repeated_title(title) => "the entry \"{title}\" is listed twice"
     :blank_voter => "the ballot has no voter"
@@ -49,16 +51,16 @@ pub fn read_entries(text: Str) -> List<Entry> {
     }
   }
 
-  var rows = open_table(text, ["entry", "team"])
+  var rows = Table.open(text, ["entry", "team"])
   var entries = List<Entry>(), seen = Set<Text>()
   while rows.next() {
     invariant every entry in entries { seen.has(name_key(entry.title)) }
 
-    title = cell(rows, "entry")
+    title = rows.cell("entry")
     key = name_key(title)
-    if key.is_empty() { fail bad_row(rows, :blank_title) }
-    if not seen.add(key) { fail bad_row(rows, :repeated_title(title)) }
-    entries.push(Entry { title, team: parse_team(cell(rows, "team")) })
+    if key.is_empty() { fail rows.bad_row(:blank_title) }
+    if not seen.add(key) { fail rows.bad_row(:repeated_title(title)) }
+    entries.push(Entry { title, team: parse_team(rows.cell("team")) })
   }
 
   entries
@@ -69,25 +71,25 @@ pub fn read_ballots(text: Str, entries: [Entry]) -> List<Ballot> {
   var positions = Map<Text, Size>()
   for position, entry in entries { positions[name_key(entry.title)] = position }
 
-  var rows = open_table(text, ["voter", "entry", "time", "fun", "art", "theme"])
+  var rows = Table.open(text, ["voter", "entry", "time", "fun", "art", "theme"])
   var ballots = List<Ballot>()
   while rows.next() { ballots.push(read_ballot(rows, positions)) }
   ballots
 }
 
-fn read_ballot(row: csv.Reader, positions: Map<Text, Size>) -> Ballot {
-  name = cell(row, "voter")
-  voter = person(name) else fail bad_row(row, :blank_voter)
-  if name.chars.any(separates_names) { fail bad_row(row, :several_voters(name)) }
+fn read_ballot(row: Table, positions: Map<Text, Size>) -> Ballot {
+  name = row.cell("voter")
+  voter = person(name) else fail row.bad_row(:blank_voter)
+  if name.chars.any(separates_names) { fail row.bad_row(:several_voters(name)) }
 
-  title = cell(row, "entry")
-  entry = positions.get(name_key(title)) else fail bad_row(row, :unknown_entry(title))
-  written_time = cell(row, "time")
+  title = row.cell("entry")
+  entry = positions.get(name_key(title)) else fail row.bad_row(:unknown_entry(title))
+  written_time = row.cell("time")
 
   Ballot {
     voter,
     entry,
-    time: parse_time(written_time) else fail bad_row(row, :bad_time(written_time)),
+    time: parse_time(written_time) else fail row.bad_row(:bad_time(written_time)),
     fun: read_rating(row, :fun),
     art: read_rating(row, :art),
     theme: read_rating(row, :theme),
@@ -95,10 +97,10 @@ fn read_ballot(row: csv.Reader, positions: Map<Text, Size>) -> Ballot {
 }
 
 // Only an empty cell is a skip. Some forms export a skip as 0, but others mean "terrible" by it.
-fn read_rating(row: csv.Reader, category: Category) -> Rating? {
-  written = cell(row, category.name)
+fn read_rating(row: Table, category: Category) -> Rating? {
+  written = row.cell(category.name)
   if written.is_empty() { return none }
-  rating = parse_rating(written) else fail bad_row(row, :bad_rating(category, written))
+  rating = parse_rating(written) else fail row.bad_row(:bad_rating(category, written))
   rating
 }
 
@@ -124,18 +126,37 @@ fn name_key(name: Str) -> Text {
   unicode.name_key(unicode.words(visible).join(" "))
 }
 
-fn open_table(text: Str, columns: [Str]) -> csv.Reader {
-  var rows = csv.named_reader(text, ',')
-  rows.rename_columns(name_key)
+// A CSV file with a header, at one of its rows. `csv.named_reader` won't do, since it refuses any
+// repeated heading, even on columns that aren't read.
+type Table { reader: csv.Reader, headings: List<Text> }
+
+// Fails unless each of `columns` is there exactly once.
+fn Table.open(text: Str, columns: [Str]) -> Table {
+  var reader = csv.reader(text, ',')
+  headings = if reader.next() { reader.row.map(heading => name_key(heading)) } else { [] }
+  opened = Table { reader, headings }
   for column in columns {
-    if not rows.names.any(name => name == column) { fail bad_row(rows, :missing_column(column)) }
+    count = opened.headings.count(heading => heading == column)
+    if count == 0 { fail opened.bad_row(:missing_column(column)) }
+    if count > 1 { fail opened.bad_row(:repeated_column(column)) }
   }
 
-  rows
+  opened
 }
 
-fn cell(row: csv.Reader, column: Str) -> Str {
-  unicode.trim(row.get(column) else panic("open_table found every column"))
+// Moves to the next row, or returns false if there's none.
+fn Table.next(edit self) -> Bool {
+  if not @reader.next() { return false }
+  if @reader.row.size != @headings.size {
+    fail csv.ParseError { line: @reader.line, kind: :wrong_cell_count }
+  }
+
+  true
 }
 
-fn bad_row(row: csv.Reader, take problem: Problem) -> BadRow { BadRow { line: row.line, problem } }
+fn Table.cell(self, column: Str) -> Str {
+  at = @headings.find_where(heading => heading == column) else panic("open found every column")
+  unicode.trim(@reader.row[at])
+}
+
+fn Table.bad_row(self, take problem: Problem) -> BadRow { BadRow { line: @reader.line, problem } }

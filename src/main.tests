@@ -150,6 +150,16 @@ test "bad input is reported with its file and line" with scenarios {
   })
 }
 
+test "a column that's needed may only be there once" with scenarios {
+  (file, headings, repeated) =
+    each(("e", "entry,team,team", "team"), ("b", "voter,entry,time,fun,art,theme, Fun", "fun"))
+  with_tool(() => {
+    write_file(file, headings)
+    expect run_command("b e")
+      == refusal("{file}: line 1: there's more than one column called \"{repeated}\"")
+  })
+}
+
 test "each kind of bad row says what's wrong" with scenarios {
   (file, row, message) = each(
     ("e", ",fay", "line 6: the entry has no title"),
