@@ -118,6 +118,16 @@ test "a team that's pasted with soft line breaks can't vote for itself" with sce
   })
 }
 
+test "the later of two ballots in one microsecond counts, in either order" with scenarios {
+  earlier = "bo,Moth,2027-01-03T10:00:00.000000100Z,1,,\n"
+  later = "bo,Moth,2027-01-03T10:00:00.000000101Z,5,,\n"
+  rows = each(earlier + later, later + earlier)
+  with_tool(() => {
+    write_file("b", "voter,entry,time,fun,art,theme\n{rows}")
+    expect run_command("b e").stdout.lines()[2] == "Fun (overall mean 5.000)"
+  })
+}
+
 test "a form may ask for a comment after each rating" with scenarios {
   with_tool(() => {
     write_file(
