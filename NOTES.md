@@ -6,7 +6,7 @@ SPEC.md is silent on these. Each has the answer that the program uses today.
 - **Does a later ballot that skips a question keep the earlier answer?** No. "Only the latest ballot
   counts", so it replaces the whole of the earlier one, and a blank ballot withdraws a vote.
 - **Which is latest, when two ballots have the same time?** The one further down the file. Times
-  are compared to the microsecond.
+  are compared to the nanosecond.
 - **Is "the overall mean" one number, or one for each category?** One for each category, over all of
   its counted votes, including those for unranked entries. The minimum is also for each category.
 - **How hard is the pull, and what is the minimum?** Five imaginary votes, and three real ones, since

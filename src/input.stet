@@ -1,7 +1,7 @@
 // Reads the organizers' two CSV files. A row that can't be trusted stops the run, since dropping
 // it or guessing at it could change who wins.
 import csv
-import time
+import time { Timestamp }
 import unicode
 import ./jam { Ballot, Category, Entry, Person, Rating }
 
@@ -107,7 +107,11 @@ fn read_rating(row: Table, category: Category) -> Rating? {
 fn parse_rating(text: Str) -> Rating? { Rating.of(try text.parse_digits(10)) }
 
 // A time with no offset is taken as UTC.
-fn parse_time(text: Str) -> Moment? { time.parse(text) else time.parse("{text}Z") }
+fn parse_time(text: Str) -> Timestamp? {
+  Timestamp.parse(text) catch _ {
+    Timestamp.parse("{text}Z") catch _ { return none }
+  }
+}
 
 fn parse_team(names: Str) -> Set<Person> {
   Set.of(unicode.split_where(names, separates_names).filter_map(person))

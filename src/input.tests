@@ -43,7 +43,14 @@ test "columns are found by name, in a spreadsheet's export" {
   text = "\u{feff}Theme,Comment, Art ,FUN,Time,Entry,Voter\r\n"
     + "1,\"Nice, short\",2,3,1970-01-01T00:00:07Z,Moth,cy\r\n"
   expect read_ballots(text, two_entries()) == [
-    Ballot { voter: Person("cy"), entry: 0, time: Moment.epoch() + 7s, fun: 3, art: 2, theme: 1 },
+    Ballot {
+      voter: Person("cy"),
+      entry: 0,
+      time: Timestamp.of(Moment.epoch() + 7s),
+      fun: 3,
+      art: 2,
+      theme: 1,
+    },
   ]
 }
 
@@ -150,12 +157,12 @@ test "anything else that isn't 1 to 5 is refused" {
 
 test "a time may have any offset, or none for UTC" {
   written = each("1970-01-01T01:00:00Z", "1970-01-01T03:00:00+02:00", "1970-01-01 01:00:00")
-  expect ballots_in("cy,Moth,{written},1,1,1\n")[0].time == Moment.epoch() + 1h
+  expect ballots_in("cy,Moth,{written},1,1,1\n")[0].time == Timestamp.of(Moment.epoch() + 1h)
 }
 
-test "a time is kept to the microsecond" {
-  ballot = ballots_in("cy,Moth,1970-01-01T00:00:00.0000019Z,1,1,1\n")[0]
-  expect ballot.time == Moment.epoch() + 1us
+test "a time is kept to the nanosecond" {
+  ballot = ballots_in("cy,Moth,1970-01-01T00:00:00.0000019019Z,1,1,1\n")[0]
+  expect ballot.time == Timestamp.from_nanos(1901)
 }
 
 test "a time that's missing, ambiguous or impossible is refused" {

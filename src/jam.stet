@@ -1,4 +1,5 @@
 // What a jam is made of: its entries, and the ballots that rate them.
+import time { Timestamp }
 
 pub table Category | title: Str {
   fun              | "Fun"
@@ -16,7 +17,7 @@ pub data Entry { title: Text, team: Set<Person> }
 pub data Ballot {
   voter: Person,
   entry: Size,  // A position in the jam's list of entries.
-  time: Moment,
+  time: Timestamp,
   fun: Rating? = none,
   art: Rating? = none,
   theme: Rating? = none,

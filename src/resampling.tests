@@ -1,8 +1,9 @@
+import time { Timestamp }
 import ./ranking { Rules }
 import ./tally
 
 fn cast(voter: Int, entry: Size, fun: Rating?) -> Ballot {
-  Ballot { voter: Person("voter {voter}"), entry, time: Moment.epoch(), fun }
+  Ballot { voter: Person("voter {voter}"), entry, time: Timestamp.from_nanos(0), fun }
 }
 
 // Returns the best and worst plausible places of the ranked entries.

@@ -1,3 +1,4 @@
+import time { Timestamp }
 import ./jam { Rating }
 
 // Ann made Moth, and Ann and Bo made Kelp.
@@ -12,7 +13,7 @@ const moth = 0
 const kelp = 1
 
 fn cast(voter: Str, entry: Size, minute: u8, fun: Rating?) -> Ballot {
-  Ballot { voter: Person(voter), entry, time: Moment.epoch() + 1m * Int(minute), fun }
+  Ballot { voter: Person(voter), entry, time: Timestamp.of(Moment.epoch() + 1m * Int(minute)), fun }
 }
 
 test "the latest ballot counts, wherever it is in the file" {

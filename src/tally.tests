@@ -1,7 +1,8 @@
+import time { Timestamp }
 import ./jam { Person }
 
 fn cast(entry: Size, fun: Rating?, art: Rating?) -> Ballot {
-  Ballot { voter: Person("cy"), entry, time: Moment.epoch(), fun, art }
+  Ballot { voter: Person("cy"), entry, time: Timestamp.from_nanos(0), fun, art }
 }
 
 test "each category counts only its own answers" {
