@@ -59,7 +59,9 @@ fn run(options: Options) {
   // What's screened is what was read, and what's ranked is what passed, by the options given.
   claim before screening.screen(cast, listed) {
     any input.read_entries(_) returned read { identical(listed, read) }
-      and any input.read_ballots(_, _) returned read { cast == read }
+      and any input.read_ballots(_, known) returned read {
+        cast == read and identical(listed, known)
+      }
   }
 
   claim before results.of_category(counted, listed, _, chosen_rules, chosen_plan) {
