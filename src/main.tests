@@ -256,12 +256,16 @@ test "two runs at once act as if one ran after the other" with scenarios {
   with_tool(() => check_concurrent("b e --resamples 2", "b e --resamples 3"))
 }
 
-// Changes one byte of the ballots, or truncates them there.
-test "damaged ballots are refused or ranked, with no panic or hang" (position: u16, new_byte: u8?) {
-  var damaged = copy ballots_csv.bytes
+// Changes one byte of the text, or truncates it there.
+fn damage(text: Str, position: u16, new_byte: u8?) -> Text {
+  var damaged = copy text.bytes
   index = Int(position) % damaged.size
   if new_byte is some(byte) { damaged[index] = byte } else { damaged.truncate(index) }
-  text = damaged.utf8_lossy()
+  damaged.utf8_lossy()
+}
+
+test "damaged ballots are refused or ranked, with no panic or hang" (position: u16, new_byte: u8?) {
+  text = damage(ballots_csv, position, new_byte)
   entries = input.read_entries(entries_csv)
   _ = tasks.isolated(limits: tasks.Limits { cpu: :total(1s), memory: 1 << 28 }, () => {
     ballots = input.read_ballots(text, entries) catch _ { return 0 }
@@ -270,6 +274,14 @@ test "damaged ballots are refused or ranked, with no panic or hang" (position: u
     plan = Plan { seed: 1, resamples: 3 }
     report.standings(results.of_category(counted, entries, :fun, rules, plan)).size
   })
+}
+
+test "damaged entries are refused or drawn, with no panic" (position: u16, new_byte: u8?) {
+  entries = input.read_entries(damage(entries_csv, position, new_byte)) catch _ { return }
+  rules = Rules { min_votes: 1, pull: 5 }
+  plan = Plan { seed: 1, resamples: 3 }
+  svg = chart.draw(results.of_category([], entries, :fun, rules, plan), rules, plan)
+  expect svg.count(">no votes<") == entries.size
 }
 
 test "a reader that goes away ends the tool with 141" with scenarios {
