@@ -38,9 +38,12 @@ offset. The second file lists every entry once, with its team:
     entry,team
     Moth & Flame,ada;ben
 
-Write a team's members as they're named on the ballots. Case, extra spaces and invisible characters
-don't matter in a name or a title. Any mistake, such as a rating of 0 or an entry that isn't listed,
-stops the run and gives its line.
+Write a team's members as they're named on the ballots, all in the one column. A member who's spelled
+differently is taken for someone else, and their vote for their own team counts, with no warning.
+Case, extra spaces and invisible characters don't matter in a name or a title, except that Turkish
+İ and ı don't match i and I.
+
+A bad row, such as a rating of 0 or an entry that isn't listed, stops the run and gives its line.
 
 ## How it ranks
 Votes for one's own team are removed, and only a voter's latest ballot for an entry is kept. Then,
@@ -55,7 +58,7 @@ of their ratings, and the ranked entries are ranked again. The range is the midd
 places, widened if need be to hold its real one. Resampling can only reuse opinions that were given,
 so three voters who agree get a narrower range than they may deserve.
 
-A million ballots for 10,000 entries took 12 seconds and 260 MB on four cores. Memory grows by about
+A million ballots for 10,000 entries took 7 seconds and 270 MB on four cores. Memory grows by about
 16 bytes for each entry in each resample.
 
 ## What's proved and what's tested
@@ -83,7 +86,8 @@ Proved, for every input, of each run that finishes:
 
 The proofs start from the ballots as they were read, and stop at the results and the bar's layout.
 These are only tested:
-- Reading the options and the files, and matching names.
+- Reading the options and the files, and matching names, which decides who is the same voter and who
+  is on a team.
 - Drawing the voters for a resample and ranking by their votes, and that the same ballots and seed
   give the same output.
 - Listing tied and unranked entries by title.

@@ -1,5 +1,5 @@
 // Fits text into a chart. The viewer chooses the font, so these widths are estimates for a
-// 14-pixel sans-serif, and they err on the wide side.
+// 14-pixel sans-serif, and they err on the wide side, except for a few such as Ж, — and ★.
 import unicode
 
 pub fn width(text: Str) -> Int { unicode.graphemes(text).map(grapheme_width).sum() }
