@@ -118,6 +118,15 @@ test "a team that's pasted with soft line breaks can't vote for itself" with sce
   })
 }
 
+test "a team written as Ann & Bo can't vote for itself" with scenarios {
+  team = each("Ann & Bo", "Ann&Bo", "Ann AND Bo", "Fay, Ann, and Bo")
+  with_tool(() => {
+    write_file("e", "entry,team\nMoth,\"{team}\"\nKelp,\nZinc,\n")
+    expect run_command("b e").stdout.lines()[0]
+      == "9 ballots: 6 counted, 0 replaced by a later one, 3 for the voter's own team"
+  })
+}
+
 test "the later of two ballots in one microsecond counts, in either order" with scenarios {
   earlier = "bo,Moth,2027-01-03T10:00:00.000000100Z,1,,\n"
   later = "bo,Moth,2027-01-03T10:00:00.000000101Z,5,,\n"
