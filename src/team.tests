@@ -1,0 +1,57 @@
+import random
+import ./input
+import ./screening
+
+// Some of these only look as if they could be split. None is a part of another, between joiners.
+const people: List<Text> = [
+  "Ann", "Bo", "Jo Ray", "Ray", "Sandy", "S", "Andy Rand", "Band-and-Co", "蛾 炎", "R&D",
+  "Q & A & Z", "Salt and Pepper",
+]
+
+const separators: List<Text> = [
+  ",",
+  "; ",
+  "\n",
+  "\u{2028}",
+  "&",
+  " & ",
+  "&&",
+  " and ",
+  " AND ",
+  ", and ",
+  " And\n",
+  ", & ",
+  " &and ",
+  " and and ",
+  "\u{a0}aNd\t",
+  " \u{200b}a\u{ad}nd\u{200e} ",
+]
+
+fn some_people(edit rng: random.Rng) -> List<Text> {
+  List.filled_by(rng.below(7), _ => people[rng.below(people.size)])
+}
+
+// Returns the entries file's cell for a team, with any of the separators between its members.
+fn write_team(members: [Text], edit rng: random.Rng) -> Text {
+  var written = ""
+  for at, member in members {
+    if at > 0 { written.add(separators[rng.below(separators.size)]) }
+    written.add(member)
+  }
+
+  "\"{written}\""
+}
+
+const header = "voter,entry,time,fun,art,theme\n"
+
+fn ballot_row(voter: Str, title: Str) -> Text { "{voter},{title},2027-01-03T10:00:00Z,5,5,5\n" }
+
+test "however a team is written, just the people who aren't on it can vote for it" (seed: Int) {
+  var rng = random.new(seed)
+  members = some_people(edit rng)
+  entries = input.read_entries("entry,team\nMoth,{write_team(members, edit rng)}\n")
+  for voter in people {
+    ballots = input.read_ballots(header + ballot_row(voter, "Moth"), entries)
+    expect screening.screen(ballots, entries).counted.is_empty() == members.has(voter)
+  }
+}
