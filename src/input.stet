@@ -3,7 +3,8 @@
 import csv
 import time { Timestamp }
 import unicode
-import ./jam { Ballot, Category, Entry, Person, Rating }
+import ./jam { Ballot, Category, Entry, Rating }
+import ./names { Person, name_key, person, separates_names }
 
 pub type Problem =
   | missing_column(Text)
@@ -35,12 +36,6 @@ fn Problem.message(self) -> Text {
     :bad_rating(category, cell) =>
       "expected 1 to 5 or an empty cell for {category.name}, but got \"{cell}\""
   }
-}
-
-// A comma, a semicolon or any of Unicode's line breaks comes between the members of a team. A
-// voter's name can't have one, or it could never be found in a team.
-fn separates_names(c: Char) -> Bool {
-  c is ',' | ';' | '\n'..='\r' | '\u{85}' | '\u{2028}' | '\u{2029}'
 }
 
 pub fn read_entries(text: Str) -> List<Entry> {
@@ -113,21 +108,8 @@ fn parse_time(text: Str) -> Timestamp? {
   }
 }
 
-fn parse_team(names: Str) -> Set<Person> {
-  Set.of(unicode.split_where(names, separates_names).filter_map(person))
-}
-
-// Returns none if the name is blank.
-fn person(name: Str) -> Person? {
-  key = name_key(name)
-  if key.is_empty() { none } else { Person(key) }
-}
-
-// Names are matched by this key. Besides case, it ignores what an organizer couldn't see to
-// correct: invisible characters, and which spaces come between two words.
-fn name_key(name: Str) -> Text {
-  visible = unicode.split_where(name, unicode.is_default_ignorable).join("")
-  unicode.name_key(unicode.words(visible).join(" "))
+fn parse_team(cell: Str) -> Set<Person> {
+  Set.of(unicode.split_where(cell, separates_names).filter_map(person))
 }
 
 // A CSV file with a header, at one of its rows. `csv.named_reader` won't do, since it refuses any

@@ -1,5 +1,6 @@
 // What a jam is made of: its entries, and the ballots that rate them.
 import time { Timestamp }
+import ./names { Person }
 
 pub table Category | title: Str {
   fun              | "Fun"
@@ -8,9 +9,6 @@ pub table Category | title: Str {
 }
 
 pub type Rating = Int where 1 <= it <= 5
-
-// A person's name as `input.name_key` gives it, so that "Ann" and " ann" are equal.
-pub type Person = distinct Text
 
 pub data Entry { title: Text, team: Set<Person> }
 

@@ -1,5 +1,6 @@
 // Decides which ballots count.
-import ./jam { Ballot, Entry, Person }
+import ./jam { Ballot, Entry }
+import ./names { Person }
 
 pub data Screened {
   counted: List<Ballot>,

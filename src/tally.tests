@@ -1,5 +1,5 @@
 import time { Timestamp }
-import ./jam { Person }
+import ./names { Person }
 
 fn cast(entry: Size, fun: Rating?, art: Rating?) -> Ballot {
   Ballot { voter: Person("cy"), entry, time: Timestamp.from_nanos(0), fun, art }

@@ -1,0 +1,24 @@
+// Decides when two names are the same.
+import unicode
+
+// A person's name as `name_key` gives it, so that "Ann" and " ann" are equal.
+pub type Person = distinct Text
+
+// Returns none if the name is blank.
+pub fn person(name: Str) -> Person? {
+  key = name_key(name)
+  if key.is_empty() { none } else { Person(key) }
+}
+
+// Names are matched by this key. Besides case, it ignores what an organizer couldn't see to
+// correct: invisible characters, and which spaces come between two words.
+pub fn name_key(name: Str) -> Text {
+  visible = unicode.split_where(name, unicode.is_default_ignorable).join("")
+  unicode.name_key(unicode.words(visible).join(" "))
+}
+
+// A comma, a semicolon or any of Unicode's line breaks comes between the members of a team. A
+// voter's name can't have one, or it could never be found in a team.
+pub fn separates_names(c: Char) -> Bool {
+  c is ',' | ';' | '\n'..='\r' | '\u{85}' | '\u{2028}' | '\u{2029}'
+}
