@@ -1,7 +1,9 @@
 # Notes
 
 ## Open questions
-There are none.
+- **Is the voter `R&D` on the team `Sandy and R&D`?** The program says so, for the sake of rule 2,
+  though that name is neither one separate member nor all that's between two commas. In the same way,
+  a voter called `Ann & Bo` can't vote for `Ann & Bo & Cy`. The alternative is to count such votes.
 
 ## Rules that must always hold
 1. I get one say on each entry: my latest ballot, and no other.
@@ -26,8 +28,9 @@ There are none.
 - A gap follows a tie, as in 1, 2, 2, 4.
 - Tied entries are listed by title, and so are unranked ones, which show an average but no score.
 - A repeated vote for one's own team is reported as an own-team vote, and not as a replaced one.
-- A team's members may be separated by semicolons, commas or line breaks, so a voter's name that has
-  one of those is refused. A team may be empty, and a person may be on several.
+- A voter's name that has a semicolon, a comma or a line break is refused. A team may be empty, and a
+  person may be on several.
+- `and` separates members in any case, if it has a space, an `&` or the name's edge on each side.
 - A warning names each unmatched member once, as first written in that team and in that order. Any
   ballot is a match, whatever its entry, and whether or not it counted. `Ann & Bo` is reported as its
   separate members, unless that whole name matches a voter.

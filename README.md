@@ -38,8 +38,15 @@ offset. The second file lists every entry once, with its team:
     entry,team
     Moth & Flame,ada;ben
 
-Write a team's members as they're named on the ballots, all in the one column. A member who's spelled
-differently is taken for someone else, and their vote for their own team counts, with no warning.
+Write a team's members as they're named on the ballots, all in the one column. Separate them with
+commas, semicolons, line breaks, `&` or the word `and`, so `Ann, Bo, and Cy` is three people and
+`Sandy` is one. A voter's name may have `&` or `and` in it, and is never split. So the voter `R&D`
+can't vote for the team `R&D;Sandy` or `Sandy and R&D`. The limit is that nor can a stranger called
+`R`.
+
+A member who's spelled differently is taken for someone else, and their vote for their own team
+counts, with no warning.
+
 Case, extra spaces and invisible characters don't matter in a name or a title, except that Turkish
 İ and ı don't match i and I.
 

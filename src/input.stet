@@ -4,7 +4,8 @@ import csv
 import time { Timestamp }
 import unicode
 import ./jam { Ballot, Category, Entry, Rating }
-import ./names { Person, name_key, person, separates_names }
+import ./names { name_key, person, separates_names }
+import ./team { Team }
 
 pub type Problem =
   | missing_column(Text)
@@ -55,7 +56,7 @@ pub fn read_entries(text: Str) -> List<Entry> {
     key = name_key(title)
     if key.is_empty() { fail rows.bad_row(:blank_title) }
     if not seen.add(key) { fail rows.bad_row(:repeated_title(title)) }
-    entries.push(Entry { title, team: parse_team(rows.cell("team")) })
+    entries.push(Entry { title, team: Team(rows.cell("team")) })
   }
 
   entries
@@ -106,10 +107,6 @@ fn parse_time(text: Str) -> Timestamp? {
   Timestamp.parse(text) catch _ {
     Timestamp.parse("{text}Z") catch _ { return none }
   }
-}
-
-fn parse_team(cell: Str) -> Set<Person> {
-  Set.of(unicode.split_where(cell, separates_names).filter_map(person))
 }
 
 // A CSV file with a header, at one of its rows. `csv.named_reader` won't do, since it refuses any

@@ -1,4 +1,5 @@
 import random
+import ./names { Person }
 
 const header = "voter,entry,time,fun,art,theme\n"
 
@@ -8,8 +9,9 @@ fn ballots_in(rows: Str) -> List<Ballot> { read_ballots(header + rows, two_entri
 test "a team's members are split at commas, semicolons and line breaks" {
   entries = read_entries("entry,team\n Moth ,\"Ann; BO, cy\nDee Dee;\"\nSolo,\n")
   expect entries.map(entry => entry.title) == ["Moth", "Solo"]
-  expect entries[0].team == Set.of([Person("ann"), Person("bo"), Person("cy"), Person("dee dee")])
-  expect entries[1].team.is_empty()
+  expect entries[0].team.members
+    == Set.of([Person("ann"), Person("bo"), Person("cy"), Person("dee dee")])
+  expect entries[1].team.members.is_empty()
 }
 
 test "every line break separates members, and every other space may be in a name" {
@@ -20,13 +22,13 @@ test "every line break separates members, and every other space may be in a name
     .filter_map(code => Char.of(code))
     .filter(c => c.is_space())
   for between in separators + all_spaces {
-    team = read_entries("entry,team\nMoth,\"ann{between}bo\"\n")[0].team
+    members = read_entries("entry,team\nMoth,\"ann{between}bo\"\n")[0].team.members
     row = "\"ann{between}bo\",Moth,2027-01-03T10:00:00Z,1,1,1\n"
     if separators.has(between) {
-      expect team == Set.of([Person("ann"), Person("bo")])
+      expect members == Set.of([Person("ann"), Person("bo")])
       expect ballots_in(row) fails BadRow { line: 2, problem: :several_voters(_) }
     } else {
-      expect team == Set.of([ballots_in(row)[0].voter])
+      expect members == Set.of([ballots_in(row)[0].voter])
     }
   }
 }
@@ -123,7 +125,7 @@ test "voters, members and titles match exactly when they read the same" (seed: I
   ballots = read_ballots(header + cast, entries)
   expect Set.of(ballots.map(ballot => ballot.voter)).size == similar_names.size
   for at, ballot in ballots {
-    expect ballot.entry == at and entries[at].team == Set.of([ballot.voter])
+    expect ballot.entry == at and entries[at].team.members == Set.of([ballot.voter])
   }
 }
 

@@ -1,6 +1,7 @@
 // What a jam is made of: its entries, and the ballots that rate them.
 import time { Timestamp }
 import ./names { Person }
+import ./team { Team }
 
 pub table Category | title: Str {
   fun              | "Fun"
@@ -10,7 +11,7 @@ pub table Category | title: Str {
 
 pub type Rating = Int where 1 <= it <= 5
 
-pub data Entry { title: Text, team: Set<Person> }
+pub data Entry { title: Text, team: Team }
 
 pub data Ballot {
   voter: Person,

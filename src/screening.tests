@@ -1,12 +1,10 @@
 import time { Timestamp }
 import ./jam { Rating }
+import ./team { Team }
 
 // Ann made Moth, and Ann and Bo made Kelp.
 fn entries() -> List<Entry> {
-  [
-    Entry { title: "Moth", team: Set.of([Person("ann")]) },
-    Entry { title: "Kelp", team: Set.of([Person("ann"), Person("bo")]) },
-  ]
+  [Entry { title: "Moth", team: Team("ann") }, Entry { title: "Kelp", team: Team("ann;bo") }]
 }
 
 const moth = 0

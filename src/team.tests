@@ -2,6 +2,22 @@ import random
 import ./input
 import ./screening
 
+fn is_on(written: Str, voter: Str) -> Bool {
+  Team(written).has(person(voter) else panic("the name is blank"))
+}
+
+expect Team("Ann&Bo").members == Set.of([Person("ann"), Person("bo")])
+expect Team("Ann, Bo, and Cy").members == Set.of([Person("ann"), Person("bo"), Person("cy")])
+expect Team("Sandy").members == Set.of([Person("sandy")])
+
+test "a name with a joiner is on the team whole, and so is each of its parts" {
+  expect is_on("R&D;Sandy;And;and Cy;Di &", each("r&d", "R", "D", "and", "And Cy", "Cy", "Di &"))
+}
+
+test "a voter's name is never split, or matched to part of a word" {
+  expect not is_on("R&D;Sandy;Co", each("Sandy & Co", "R&D&Co", "D&R", "R and D", "S", "y", "&"))
+}
+
 // Some of these only look as if they could be split. None is a part of another, between joiners.
 const people: List<Text> = [
   "Ann", "Bo", "Jo Ray", "Ray", "Sandy", "S", "Andy Rand", "Band-and-Co", "蛾 炎", "R&D",

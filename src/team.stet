@@ -1,0 +1,72 @@
+// Decides who is on a team, from the way that it's written.
+//
+// The joiners, `&` and the word `and`, come between members, but a voter's name may have them too.
+// So `Bo and R&D` could be one, two or three people, and whoever it could name is on the team.
+import unicode
+import ./names { Person, name_key, person, separates_names }
+
+pub type Team {
+  phrases: List<Phrase>,
+  pub readonly members: Set<Person>,  // Whom it names if every joiner comes between two people.
+}
+
+pub fn Team.new(written: Str) -> Team {
+  phrases = unicode.split_where(written, separates_names).map(Phrase.new)
+  members = Set.of(phrases.flat_map(phrase => phrase.runs(1).filter_map(person)))
+  Team { phrases, members }
+}
+
+pub fn Team.has(self, voter: Person) -> Bool {
+  if @members.has(voter) { return true }
+
+  // Longer runs aren't kept in a set, since a phrase of n parts has about n² / 2 of them.
+  length = part_count(voter)
+  length > 1 and @phrases.any(phrase => phrase.runs(length).any(run => person(run) == voter))
+}
+
+// What a team has between two commas, semicolons or line breaks. Its joiners cut it into parts.
+data Phrase { written: Text, parts: List<Span> }
+
+// A range of a text's bytes.
+data Span { start: Int, end: Int }
+
+fn Phrase.new(written: Str) -> Phrase { Phrase { written, parts: parts_of(written) } }
+
+// Returns each stretch of `length` neighboring parts, as written, with the joiners between them.
+fn Phrase.runs(self, length: Int) -> List<Str> {
+  var runs = List<Str>()
+  for first in 0..=@parts.size - length {
+    runs.push(@written[@parts[first].start..@parts[first + length - 1].end])
+  }
+
+  runs
+}
+
+fn part_count(name: Person) -> Size {
+  // This is asked of every ballot, and few names need the slower search.
+  key = Str(name)
+  if key.contains("&") or key.contains("and") { parts_of(key).size } else { 1 }
+}
+
+// Finds what's before, between and after the joiners, even if it's blank. A word ends at a space,
+// at an `&` or at the end of the text.
+fn parts_of(text: Str) -> List<Span> {
+  var parts = List<Span>(), part_start = 0, word_start = 0
+  ended = "{text}&"
+  for (at, c) in unicode.char_indices(ended) {
+    if c != '&' and not c.is_space() { continue }
+
+    if name_key(text[word_start..at]) == "and" {
+      parts.push(Span { start: part_start, end: word_start })
+      part_start = at
+    }
+
+    word_start = at + c.utf8_size()
+    if c == '&' {
+      parts.push(Span { start: part_start, end: at })
+      part_start = word_start
+    }
+  }
+
+  parts
+}
