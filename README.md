@@ -45,7 +45,10 @@ can't vote for the team `R&D;Sandy` or `Sandy and R&D`. The limit is that nor ca
 `R`.
 
 A member who's spelled differently is taken for someone else, and their vote for their own team
-counts, with no warning.
+counts. So the members who match no voter are listed on standard error, in a line for each entry.
+That changes no result and no exit code, since they may just not have voted.
+
+    jam-bars: warning: no voter matches "Jon", "Cy" of "Moth"
 
 Case, extra spaces and invisible characters don't matter in a name or a title, except that Turkish
 İ and ı don't match i and I.

@@ -82,6 +82,7 @@ fn run(options: Options) {
     fail Failure.bad_input("{options.ballots.text()}: {e}")
   }
 
+  warnings = report.warnings(ballots, entries)
   screened = screening.screen(ballots, entries)
   rules = Rules { min_votes: options.min_votes, pull: options.pull }
   plan = Plan { seed: options.seed, resamples: options.resamples }
@@ -91,6 +92,11 @@ fn run(options: Options) {
 
   save_charts(options, all_results, rules, plan) catch io.Error(e) {
     fail Failure.write_failed(e.unquoted())
+  }
+
+  // These wait until now, since saving can still refuse the input, and a refused run prints none.
+  for warning in warnings {
+    Log.line("jam-bars: warning: {system.unquoted_line(warning)}")
   }
 
   io.with_stdout(add => {

@@ -143,10 +143,44 @@ test "a form may ask for a comment after each rating" with scenarios {
       "b",
       "voter,entry,time,fun,Why?,art,Why?,theme,Why?\nbo,Moth,2027-01-03T10:00:00Z,5,Yay,4,,3,Hm\n",
     )
+    write_file("e", "entry,team\nMoth,\nKelp,bo\n")
     ran = run_command("b e")
     expect ran.stderr == ""
     expect ran.stdout.lines().filter(line => line.contains("overall mean"))
       == ["Fun (overall mean 5.000)", "Art (overall mean 4.000)", "Theme (overall mean 3.000)"]
+  })
+}
+
+test "members who match no voter are reported by entry, and change no result" with scenarios {
+  with_tool(() => {
+    quiet = run_command("b e -o quiet")
+    write_file("e", "entry,team\nMoth, Jon ;ann & Al;JON\nKelp,bo;cy\nZinc,jon\nAxle,dee and Eva\n")
+    stderr = """
+      jam-bars: warning: no voter matches "Jon", "Al" of "Moth"
+      jam-bars: warning: no voter matches "jon" of "Zinc"
+      jam-bars: warning: no voter matches "Eva" of "Axle"
+
+      """
+    expect run_command("b e") == CommandResult { stdout: quiet.stdout, stderr }
+    expect charts_in("charts") == charts_in("quiet")
+  })
+}
+
+test "a warning is one whole line, whatever is in it" with scenarios {
+  long = "x".repeat(5000)
+  with_tool(() => {
+    write_file("e", "{entries_csv}\"Night\nBus\",\u{1b}[31m;{long}\n")
+    expect run_command("b e").stderr
+      == `jam-bars: warning: no voter matches "\x1b[31m", "` + long + `" of "Night\x0aBus"` + "\n"
+  })
+}
+
+test "a run that's refused for bad input prints no warning" with scenarios {
+  with_tool(() => {
+    write_file("art.svg", "{entries_csv}Reed,Jon\n")
+    expect run_command("b art.svg -o .") == refusal("art.svg would overwrite an input")
+    write_file("b", "{ballots_csv}\n,Moth,,,,")
+    expect run_command("b art.svg") == refusal("b: line 11: the ballot has no voter")
   })
 }
 

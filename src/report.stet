@@ -1,7 +1,24 @@
-// The standings as plain text.
+// The warnings and the standings as plain text.
 import unicode
+import ./jam { Ballot, Entry }
 import ./results { Results, absent, average_label }
 import ./screening { Screened }
+import ./team { Voters }
+
+// `ballots` holds every ballot in the file, since one that doesn't count still matches its voter.
+pub fn warnings(ballots: [Ballot], entries: [Entry]) -> List<Text> {
+  var voters = Voters()
+  for ballot in ballots { voters.add(ballot.voter) }
+
+  var lines = List<Text>()
+  for entry in entries {
+    quoted = entry.team.unmatched(voters).map(name => "\"{name}\"")
+    if quoted.is_empty() { continue }
+    lines.push("no voter matches {quoted.join(", ")} of \"{entry.title}\"")
+  }
+
+  lines
+}
 
 pub fn summary(screened: Screened) -> Text {
   total = screened.counted.size + screened.own_team + screened.replaced

@@ -24,6 +24,28 @@ pub fn Team.has(self, voter: Person) -> Bool {
   length > 1 and @phrases.any(phrase => phrase.runs(length).any(run => person(run) == voter))
 }
 
+// Everyone who cast a ballot. A run of parts can only match a name that has as many.
+pub type Voters { by_part_count: Map<Size, Set<Person>> }
+
+pub fn Voters.new() -> Voters { Voters { by_part_count: Map() } }
+
+pub fn Voters.add(edit self, voter: Person) {
+  _ = @by_part_count.get_or_insert(part_count(voter), Set()).add(voter)
+}
+
+// Returns the members who match no voter, each once, as they're first written and in that order.
+pub fn Team.unmatched(self, voters: Voters) -> List<Text> {
+  var unmatched = List<Text>(), seen = Set<Person>()
+  for phrase in @phrases {
+    for part in phrase.unmatched_parts(voters) {
+      member = person(part) else continue
+      if seen.add(member) { unmatched.push(unicode.trim(part)) }
+    }
+  }
+
+  unmatched
+}
+
 // What a team has between two commas, semicolons or line breaks. Its joiners cut it into parts.
 data Phrase { written: Text, parts: List<Span> }
 
@@ -40,6 +62,25 @@ fn Phrase.runs(self, length: Int) -> List<Str> {
   }
 
   runs
+}
+
+// Returns the parts that aren't in any run that names a voter.
+fn Phrase.unmatched_parts(self, voters: Voters) -> List<Str> {
+  var is_matched = List.filled(@parts.size, false)
+  for length, named in voters.by_part_count {
+    for first, run in @runs(length) {
+      if person(run) is some(name) and named.has(name) {
+        is_matched[first..first + length].fill(true)
+      }
+    }
+  }
+
+  var unmatched = List<Str>()
+  for at, part in @runs(1) {
+    if not is_matched[at] { unmatched.push(part) }
+  }
+
+  unmatched
 }
 
 fn part_count(name: Person) -> Size {

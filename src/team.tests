@@ -1,5 +1,6 @@
 import random
 import ./input
+import ./report
 import ./screening
 
 fn is_on(written: Str, voter: Str) -> Bool {
@@ -70,4 +71,28 @@ test "however a team is written, just the people who aren't on it can vote for i
     ballots = input.read_ballots(header + ballot_row(voter, "Moth"), entries)
     expect screening.screen(ballots, entries).counted.is_empty() == members.has(voter)
   }
+}
+
+test "just the members who cast no ballot at all are reported" (seed: Int) {
+  var rng = random.new(seed)
+  members = some_people(edit rng)
+  voters = some_people(edit rng)
+  entries = input.read_entries("entry,team\nKelp,\nMoth,{write_team(members, edit rng)}\n")
+  var rows = ""
+  for voter in voters {
+    rows.add(ballot_row(voter.upper_ascii(), entries[rng.below(2)].title))
+  }
+
+  absent = members
+    .filter(member => not voters.has(member))
+    .flat_map(member => member.replace(" and ", "&").split('&').map(part => "\"{part.trim()}\""))
+  line = "no voter matches {Set.of(absent).keys().join(", ")} of \"Moth\""
+  expected: List<Text> = if absent.is_empty() { [] } else { [line] }
+  expect report.warnings(input.read_ballots(header + rows, entries), entries) == expected
+}
+
+test "a whole name's match doesn't cover a member who is also listed apart from it" {
+  var voters = Voters()
+  voters.add(Person("r&d"))
+  expect Team("R&D;Jo  Ray;D").unmatched(voters) == ["Jo  Ray", "D"]
 }

@@ -18,7 +18,7 @@ expect_text() {
   grep -qF -- "$2" "$1" || { echo "expected '$2' in $1, but got: $(cat "$1")"; exit 1; }
 }
 
-printf 'entry,team\nMoth & <Flame>,ann\n' > entries.csv
+printf 'entry,team\nMoth & <Flame>,ann & Jon\n' > entries.csv
 cat > ballots.csv <<'END'
 voter,entry,time,fun,art,theme
 Ann,Moth & <Flame>,2027-01-03T10:00:00Z,5,5,5
@@ -30,6 +30,11 @@ expect_text out '1  Moth & <Flame>      1    4.000  4.000'
 expect_text charts/fun.svg 'Moth &amp; &lt;Flame&gt;'
 expect_text charts/art.svg 'no votes'
 
+# Warnings come before the standings.
+"$PROGRAM" ballots.csv entries.csv > both 2>&1
+head -n 1 both > first
+expect_text first 'jam-bars: warning: no voter matches "Jon" of "Moth & <Flame>"'
+
 expect_exit 2 "$PROGRAM" missing entries.csv
 expect_text err 'no such file or folder'
 
@@ -37,6 +42,10 @@ expect_text err 'no such file or folder'
 if [ -c /dev/full ]; then
   expect_exit 3 sh -c '"$PROGRAM" ballots.csv entries.csv > /dev/full'
   expect_text err 'the output is incomplete'
+
+  # A warning changes no exit code, even if it can't be written.
+  expect_exit 0 sh -c '"$PROGRAM" ballots.csv entries.csv 2> /dev/full'
+  expect_text out '2 ballots'
 fi
 
 expect_exit 0 "$PROGRAM" --help
