@@ -13,7 +13,7 @@ Then open charts/fun.svg, charts/art.svg or charts/theme.svg in a browser. The d
     Fun (overall mean 3.385)
     Place  Entry                      Votes  Average  Score  Plausible
         1  Moth & Flame                  52    4.442  4.350          1
-        2  Tiny Tidepool                  3    5.000  3.990        2–4
+        2  Tiny Tidepool                  3    5.000  3.990       2–4*
         3  Last Light Laundromat         38    3.921  3.859        2–4
 
 | Option | Default | Meaning |
@@ -66,7 +66,10 @@ Scores are compared exactly, and shown to three decimals. A true tie is marked, 
 For the plausible places, the category's voters are drawn at random, with replacement and with all
 of their ratings, and the ranked entries are ranked again. The range is the middle 90% of an entry's
 places, widened if need be to hold its real one. Resampling can only reuse opinions that were given,
-so three voters who agree get a narrower range than they may deserve.
+so three voters who agree get a narrower range than they may deserve. In simulated jams, the range
+held the deserved place 89% of the time with fifty votes, but only 63% with three. So a range from
+fewer than 10 votes in its category is marked, as in `2–4*`, and its table and chart end with a line
+that says why.
 
 A million ballots for 10,000 entries took 7 seconds and 270 MB on four cores. Memory grows by about
 16 bytes for each entry in each resample.
@@ -87,6 +90,8 @@ Proved, for every input, of each run that finishes:
   - The ranked rows are in order of place, and `=` marks exactly the places that are shared.
   - A row's plausible range is its own entry's, holds its place, and lies between 1 and the number
     of ranked entries.
+  - A range's label ends with `*` exactly when its row has fewer than 10 votes, and there's a note
+    to explain that exactly when there's such a row. Showing them is only tested.
 - Given an entry's places in the resamples, its range leaves out at most 5% of them at each end, and
   is no wider than that and its real place call for (src/resampling.stet).
 - A score lies between the entry's average and the mean. Of two equal averages above the mean, the
@@ -96,8 +101,8 @@ Proved, for every input, of each run that finishes:
 
 The proofs start from the ballots as they were read, and stop at the results and the bar's layout.
 These are only tested:
-- Reading the options and the files, and matching names, which decides who is the same voter and who
-  is on a team.
+- Reading the options and the files, splitting teams and matching names, which decides who is the
+  same voter, who is on a team and who is named in a warning.
 - Drawing the voters for a resample and ranking by their votes, and that the same ballots and seed
   give the same output.
 - Listing tied and unranked entries by title.

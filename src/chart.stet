@@ -61,12 +61,13 @@ pub fn draw(shown: Results, rules: Rules, plan: Plan) -> Text {
   }
 
   width = layout.width()
-  height = top + 72
+  note = shown.few_votes_note()
+  height = top + if note is none { 72 } else { 90 }
   svg: Html = """
     <svg xmlns="http://www.w3.org/2000/svg" width="{width}" height="{height}" viewBox="0 0 {width} {height}" font-family="Helvetica, Arial, sans-serif" font-size="14" fill="#1f2933">
     <title>{shown.category.title} ratings</title>
     <rect width="{width}" height="{height}" fill="#ffffff"/>
-    {heading(shown)}{column_heads(layout)}{rows}{footnotes(top, rules, plan)}</svg>
+    {heading(shown)}{column_heads(layout)}{rows}{footnotes(top, rules, plan, note)}</svg>
 
     """
   svg.xml()
@@ -218,12 +219,18 @@ fn Layout.place_x(self, place: Int) -> Int {
   100 * strip_left + offset
 }
 
-fn footnotes(top: Int, rules: Rules, plan: Plan) -> Html {
+fn footnotes(top: Int, rules: Rules, plan: Plan, note: Text?) -> Html {
+  last_line: Html = if note is some(line) {
+    "<text x='{margin}' y='{top + 66}'>{line}</text>\n"
+  } else {
+    ""
+  }
+
   """
     <g font-size="12" fill="#5b6670">
     <text x="{margin}" y="{top + 30}">Bars show shares of an entry's votes, labeled with counts. The score is its average after adding {rules.pull.with_noun("vote", "votes")} at the overall mean. An = marks an exact tie.</text>
     <text x="{margin}" y="{top + 48}">Plausible places cover the middle {resampling.coverage_percent}% of {plan.resamples.with_noun("resample", "resamples")} of the voters (seed {plan.seed}). The dot is the actual place.</text>
-    </g>
+    {last_line}</g>
 
     """
 }

@@ -45,7 +45,7 @@ test "a row shows its plausible places in words and on the strip" {
   middle = ranked("Kelp", [0, 0, 3, 0, 0], 2, PlaceRange { best: 1, worst: 3 })
   last = ranked("Zinc", [3, 0, 0, 0, 0], 3, PlaceRange { best: 3, worst: 3 })
   svg = chart_of([winner("Moth"), middle, last])
-  expect svg.contains(">1–3<") and svg.contains(">3.333<")
+  expect svg.contains(">1–3*<") and svg.contains(">3.333<")
   expect svg.contains("M{strip_left} 0H{strip_left + strip_width}")
   expect svg.contains("<circle cx=\"{strip_left + strip_width / 2}\"")
   expect svg.contains("middle 90% of 1,000 resamples of the voters (seed 42)")

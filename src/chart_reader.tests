@@ -63,6 +63,13 @@ pub fn Chart.cell_under(self, head: Str, row: ChartRow) -> Text {
   only(row.cells(), cell => cell.number("x") == x).text
 }
 
+// The lines of text in the chart's last group.
+pub fn Chart.footnotes(self) -> List<Tag> {
+  tags = (@rows.last() else @heads).tags
+  group = tags.find_last_where(tag => tag.is_a("g")) else panic("there are no footnotes")
+  tags[group + 1..]
+}
+
 // Each label on the axis, with its position.
 pub fn Chart.axis(self) -> List<(Text, F64)> {
   @heads.tags.filter(tag => tag.text.ends_with("%")).map(tag => (tag.text, tag.number("x")))

@@ -34,17 +34,19 @@ test "a small jam's standings" with scenarios {
 
     Fun (overall mean 3.000)
     Place  Entry  Votes  Average  Score  Plausible
-        1  Moth       3    4.667  3.625          1
-        2  Kelp       3    2.000  2.625          2
+        1  Moth       3    4.667  3.625         1*
+        2  Kelp       3    2.000  2.625         2*
         –  Axle       0        –      –          –
         –  Zinc       1    1.000      –          –
+    * Fewer than 10 votes, so this range may be too narrow.
 
     Art (overall mean 3.000)
     Place  Entry  Votes  Average  Score  Plausible
-       =1  Kelp       3    3.000  3.000        1–2
-       =1  Moth       3    3.000  3.000        1–2
+       =1  Kelp       3    3.000  3.000       1–2*
+       =1  Moth       3    3.000  3.000       1–2*
         –  Axle       0        –      –          –
         –  Zinc       0        –      –          –
+    * Fewer than 10 votes, so this range may be too narrow.
 
     Theme (no votes)
     Place  Entry  Votes  Average  Score  Plausible

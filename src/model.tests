@@ -12,13 +12,17 @@ const questions: List<Text> = ["Fun", "Art", "Theme"]
 // Voter n is on the team of entry n. The ranges are small, so that repeats and ties are common.
 data Row { voter: Int, entry: Int, minute: Int, answers: List<Int?> }
 
+fn random_answers(skip_one_in: Int, edit rng: random.Rng) -> List<Int?> {
+  List.filled_by(3, _ => if rng.below(skip_one_in) == 0 { none } else { 1 + rng.below(5) })
+}
+
 fn random_rows(seed: Int, count: Size) -> List<Row> {
   var rng = random.new(seed)
   List.filled_by(count, _ => Row {
     voter: rng.below(7),
     entry: rng.below(4),
     minute: rng.below(3),
-    answers: List.filled_by(3, _ => if rng.below(4) == 0 { none } else { 1 + rng.below(5) }),
+    answers: random_answers(4, edit rng),
   })
 }
 
@@ -32,10 +36,11 @@ fn as_csv(rows: [Row]) -> Text {
   text
 }
 
+// Lists the voters by name, which is the order that a seed draws them from.
 fn counted_rows(rows: [Row]) -> List<Row> {
   by_time = rows.sorted_by(row => row.minute)
   var counted = List<Row>()
-  for voter in 0..7 {
+  for voter in Set.of(rows.map(row => row.voter)).keys().sorted_by(voter => "v{voter}") {
     for entry in 0..4 {
       latest = by_time.last_where(row => row.voter == voter and row.entry == entry) else continue
       if voter != entry { counted.push(latest) }
@@ -120,18 +125,26 @@ fn Standing.cells(self) -> List<Text> {
   rank = @rank else return ["–", @title, "{@ratings.size}", average]
   mark = if rank.is_shared { "=" } else { "" }
   range = if rank.best == rank.worst { "{rank.best}" } else { "{rank.best}–{rank.worst}" }
-  ["{mark}{rank.place}", @title, "{@ratings.size}", average, rank.score, range]
+  star = if @ratings.size <= 9 { "*" } else { "" }
+  ["{mark}{rank.place}", @title, "{@ratings.size}", average, rank.score, "{range}{star}"]
+}
+
+fn model_notes(standings: [Standing]) -> List<Text> {
+  if not standings.any(standing => standing.cells().any(cell => cell.contains("*"))) { return [] }
+  ["* Fewer than 10 votes, so this range may be too narrow."]
 }
 
 fn model_table(rows: [Row], question: Int, min_votes: Int, seed: Int) -> Text {
   all = rows.filter_map(row => row.answers[question])
   mean = if all.is_empty() { "no votes" } else { "overall mean {decimal(all.sum(), all.size)}" }
   var text = "{questions[question]} ({mean})\nPlace Entry Votes Average Score Plausible\n"
-  for standing in model_standings(rows, question, min_votes, seed) {
+  standings = model_standings(rows, question, min_votes, seed)
+  for standing in standings {
     text.add(standing.cells().join(" "))
     text.add(if standing.rank is none { " – –\n" } else { "\n" })
   }
 
+  for note in model_notes(standings) { text.add("{note}\n") }
   text
 }
 
@@ -145,9 +158,7 @@ fn with_run(rows: [Row], min_votes: Int, seed: Int, check: fn(Str)) {
   })
 }
 
-test "the standings match a plain model" (seed: Int, size: u8, minimum: u8) with scenarios {
-  rows = random_rows(seed, Int(size) % 60)
-  min_votes = 1 + Int(minimum) % 4
+fn check_standings(rows: [Row], min_votes: Int, seed: Int) {
   counted = counted_rows(rows)
   own = rows.count(row => row.voter == row.entry)
 
@@ -161,6 +172,10 @@ test "the standings match a plain model" (seed: Int, size: u8, minimum: u8) with
   with_run(rows, min_votes, seed, printed => {
     expect printed.lines().map(line => line.words().list().join(" ")).join("\n") + "\n" == expected
   })
+}
+
+test "the standings match a plain model" (seed: Int, size: u8, minimum: u8) with scenarios {
+  check_standings(random_rows(seed, Int(size) % 60), 1 + Int(minimum) % 4, seed)
 }
 
 fn check_charts(rows: [Row], min_votes: Int, seed: Int) {
@@ -206,6 +221,13 @@ fn check_chart(chart: Chart, name: Str, standings: [Standing]) {
     } else {
       expect row.strip() is none
     }
+  }
+
+  // Two footnotes are always there. Each is 12 pixels high, and mustn't be covered or cut off.
+  expect chart.footnotes()[2..].map(line => line.text) == model_notes(standings)
+  for line in chart.footnotes() {
+    expect above + 12.0 <= line.number("y") <= chart.height - 12.0
+    above = line.number("y")
   }
 }
 
@@ -267,4 +289,18 @@ test "the saved charts show ties, an unranked entry and a skipped question" with
   expect model_standings(rows, 0, 3, 1).map(each => each.cells()[0]) == ["=1", "=1", "3", "–"]
   expect model_standings(rows, 1, 3, 1).map(each => each.cells()[0]) == ["1", "=2", "=2", "–"]
   check_charts(rows, 3, 1)
+}
+
+// The random jams above are too small for any range to go unmarked.
+test "jams with about 10 votes for each entry match the model" (seed: Int) with scenarios {
+  var rng = random.new(seed), rows = List<Row>()
+  for voter in 0..12 {
+    for entry in 0..4 {
+      rows.push(Row { voter, entry, minute: 0, answers: random_answers(8, edit rng) })
+    }
+  }
+
+  min_votes = 1 + rng.below(12)
+  check_standings(rows, min_votes, seed)
+  check_charts(rows, min_votes, seed)
 }

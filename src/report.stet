@@ -45,6 +45,8 @@ pub fn standings(shown: Results) -> Text {
   }
 
   note = if shown.mean is some(mean) { "overall mean {mean.rounded()}" } else { "no votes" }
+  footnote = if shown.few_votes_note() is some(line) { "{line}\n" } else { "" }
   "{shown.category.title} ({note})\n"
     + unicode.format_table(rows, [:right, :left, :right, :right, :right, :right])
+    + footnote
 }

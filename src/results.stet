@@ -175,9 +175,25 @@ pub fn Ranked.place_label(self) -> Text {
   if @is_tied { "={@place}" } else { "{@place}" }
 }
 
+// Resampling can only reuse opinions that were given, so a range from fewer votes is marked.
+const enough_votes = 10
+
+fn Ranked.has_few_votes(self) -> Bool { @tally.votes() < enough_votes }
+
 pub fn Ranked.plausible_label(self) -> Text {
+  claim result.ends_with("*") == (@tally.counts.sum() < 10)
+
   PlaceRange { best, worst } = @plausible
-  if best == worst { "{best}" } else { "{best}–{worst}" }
+  range = if best == worst { "{best}" } else { "{best}–{worst}" }
+  if @has_few_votes() { "{range}*" } else { range }
+}
+
+// Explains the mark, if any range has one.
+pub fn Results.few_votes_note(self) -> Text? {
+  claim (result is not none) == @ranked.any(row => row.tally.counts.sum() < 10)
+
+  if not @ranked.any(row => row.has_few_votes()) { return none }
+  "* Fewer than {enough_votes} votes, so this range may be too narrow."
 }
 
 // What's shown for a number that an entry doesn't have.
