@@ -186,6 +186,16 @@ test "a run that's refused for bad input prints no warning" with scenarios {
   })
 }
 
+test "a spreadsheet's empty rows are skipped, in both files" with scenarios {
+  with_tool(() => {
+    without = run_command("b e")
+    write_file("b", "{ballots_csv}\n,,,,,\n")
+    expect run_command("b e") == without
+    write_file("e", "{entries_csv},\n")
+    expect run_command("b e") == without
+  })
+}
+
 test "an option that's out of range is refused" with scenarios {
   option = each("--min-votes 0", "--pull 0", "--pull 1000001", "--resamples 0", "--seed x")
   with_tool(() => {
