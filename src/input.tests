@@ -195,3 +195,49 @@ test "a short row is refused, and isn't read as skips" {
     kind: :wrong_cell_count,
   }
 }
+
+const empty_cells: List<Text> = ["", "", " ", " \t ", "\u{a0}", "\u{3000}", `""`, `" "`]
+
+// Returns up to three lines, each with one to nine cells.
+fn empty_rows(edit rng: random.Rng) -> Text {
+  var rows = ""
+  for _ in 0..rng.below(4) {
+    cells = List.filled_by(1 + rng.below(9), _ => empty_cells[rng.below(empty_cells.size)])
+    rows.add(cells.join(","))
+    rows.add(if rng.below(2) == 0 { "\n" } else { "\r\n" })
+  }
+
+  rows
+}
+
+fn with_empty_rows(text: Str, edit rng: random.Rng) -> Text {
+  text.lines().map(line => "{line}\n{empty_rows(edit rng)}").join("")
+}
+
+test "empty rows change nothing that's read, and errors keep their true lines" (seed: Int) {
+  var rng = random.new(seed)
+  listed = "entry,team\nMoth,ann\nCafé,\n"
+  expect read_entries(with_empty_rows(listed, edit rng)) == read_entries(listed)
+
+  cast = "cy,Moth,2027-01-03T10:00:00Z,1,2,3\ndee,Café,2027-01-03T10:00:00Z,,,\n"
+  padded = with_empty_rows(header + cast, edit rng)
+  expect read_ballots(padded, two_entries()) == ballots_in(cast) and ballots_in(cast).size == 2
+
+  line = padded.lines().size + 1
+  expect read_ballots("{padded},Moth,,,,\n", two_entries()) fails BadRow {
+    line,
+    problem: :blank_voter,
+  }
+}
+
+test "a row with anything in any cell is checked, even if that cell is unused" {
+  var cells: List<Text> = List.filled(7, "")
+  cells[each(0..7)] = each("x", "0", "\u{200b}")
+  row = cells.join(",")
+  expect read_ballots("note,{header}{row}", two_entries()) fails BadRow { line: 2, .. }
+  expect ballots_in(row) fails csv.ParseError { line: 2, kind: :wrong_cell_count }
+}
+
+test "an empty row can't come before the header" {
+  expect read_entries(",\nentry,team\n") fails BadRow { line: 1, problem: :missing_column("entry") }
+}
