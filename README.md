@@ -54,6 +54,7 @@ Case, extra spaces and invisible characters don't matter in a name or a title, e
 İ and ı don't match i and I.
 
 A bad row, such as a rating of 0 or an entry that isn't listed, stops the run and gives its line.
+After the header, a row whose cells are all empty or only spaces is skipped.
 
 ## How it ranks
 Votes for one's own team are removed, and only a voter's latest ballot for an entry is kept. Then,

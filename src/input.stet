@@ -127,14 +127,18 @@ fn Table.open(text: Str, columns: [Str]) -> Table {
   opened
 }
 
-// Moves to the next row, or returns false if there's none.
+// Moves to the next row that has anything but spaces in it, or returns false if there's none.
 fn Table.next(edit self) -> Bool {
-  if not @reader.next() { return false }
-  if @reader.row.size != @headings.size {
-    fail csv.ParseError { line: @reader.line, kind: :wrong_cell_count }
+  while @reader.next() {
+    if @reader.row.all(cell => unicode.trim(cell).is_empty()) { continue }
+    if @reader.row.size != @headings.size {
+      fail csv.ParseError { line: @reader.line, kind: :wrong_cell_count }
+    }
+
+    return true
   }
 
-  true
+  false
 }
 
 fn Table.cell(self, column: Str) -> Str {
