@@ -95,4 +95,10 @@ test "a long title is shortened, and kept whole in its tooltip" {
   expect chart_of([winner(title)]).contains("…<title>{title}</title>")
 }
 
+// Each of these is over 12.5 pixels wide, so 36 of them would reach the bars.
+test "a long title of wide characters is shortened too" {
+  title = each("★", "Ж", "—").repeat(36)
+  expect chart_of([winner(title)]).contains("…<title>{title}</title>")
+}
+
 expect chart_of([]).contains("0 entries · 0 votes")
