@@ -1,3 +1,4 @@
+import unicode
 import ./chart_reader { read_chart }
 import ./resampling { PlaceRange }
 import ./score { Fraction }
@@ -99,6 +100,59 @@ test "a long title is shortened, and kept whole in its tooltip" {
 test "a long title of wide characters is shortened too" {
   title = each("★", "Ж", "—").repeat(36)
   expect chart_of([winner(title)]).contains("…<title>{title}</title>")
+}
+
+// In pixels, as Chromium drew them in Liberation Sans, which has Arial's widths, or else in DejaVu
+// Sans or Noto Color Emoji. Most are among the widest of their kind.
+const measured_widths: Map<Text, F64> = Map.of_pairs([
+  ("r", 4.66),
+  ("a", 7.79),
+  ("Q", 10.89),
+  ("W", 13.21),
+  ("@", 14.21),
+  ("&", 9.34),
+  ("+", 8.18),
+  ("Ø", 10.89),
+  ("Æ", 14.00),
+  ("œ", 13.21),
+  ("Ŵ", 13.21),
+  ("Ơ", 12.78),
+  ("ṃ", 13.64),
+  ("Ǆ", 19.91),
+  ("Ψ", 11.70),
+  ("ж", 9.37),
+  ("щ", 11.52),
+  ("Ж", 12.93),
+  ("Ю", 14.14),
+  ("Ѽ", 16.52),
+  ("ش", 17.09),
+  ("ᙱ", 22.85),
+  ("—", 14.00),
+  ("‱", 24.29),
+  ("™", 14.00),
+  ("⟹", 20.07),
+  ("★", 12.55),
+  ("𝕸", 21.32),
+  ("😀", 17.47),
+  ("\u{fffd}", 14.36),
+  ("…", 14.0),
+])
+
+fn measured_width(escaped: Str) -> F64 {
+  shown = unicode.nfc(escaped.replace("&amp;", "&"))
+  shown.char_list().sum(c => measured_widths.get("{c}") else panic("it wasn't measured"))
+}
+
+test "by a browser's measure, a title ends before the bars, and isn't cut very short" {
+  character = each(measured_widths.keys() + ["O\u{31b}", "\u{1}"])
+  for count in [1, 16, 22, 28, 36, 50, 80, 200] {
+    drawn = read_chart(chart_of([winner(character.repeat(count))]))
+    title = drawn.rows[0].cells()[1]
+    room = drawn.axis()[0].1 - title.number("x")
+    expect measured_width(title.text) < room
+    expect unicode.grapheme_count(title.text.replace("&amp;", "&")) == count
+      or measured_width(title.text) > room / 2.0
+  }
 }
 
 expect chart_of([]).contains("0 entries · 0 votes")
