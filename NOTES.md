@@ -42,7 +42,9 @@
   a skipped question.
 - The minimum isn't applied again in a resample. A ranked entry that draws no votes scores the mean.
 - Someone who never answered a category's question isn't resampled in it.
-- Every bar has the same scale, 100% to each side. A very long title is shortened, with a tooltip.
+- Every bar has the same scale, 100% to each side.
+- A long title is shortened to end before the bars, with a tooltip. The viewer picks the font, so its
+  width is a generous estimate.
 - Bad input changes no chart, and a chart never overwrites an input. Each chart is saved whole.
 - The charts are saved one by one, so a run that's killed or fails while saving may leave older
   charts beside newer ones. Running it again mends that.

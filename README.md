@@ -110,6 +110,7 @@ These are only tested:
 - Rounding, and turning the results into text and SVG. On random jams, src/model.tests compares a
   plain model with all of the printed standings, and with the bars, places, scores, ranges and mean
   that it reads back from each saved chart.
+- That a long title ends before the bars, against widths that were measured in one browser.
 - Saving, including that each chart is whole after a crash or a disk fault.
 
 Overflow and indexes are checked at run time. Nothing proves that a run can't stop at such a check.

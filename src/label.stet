@@ -1,5 +1,5 @@
 // Fits text into a chart. The viewer chooses the font, so these widths are estimates for a
-// 14-pixel sans-serif, and they err on the wide side, except for a few such as Ж, — and ★.
+// 14-pixel sans-serif, and they err on the wide side.
 import unicode
 
 pub fn width(text: Str) -> Int { unicode.graphemes(text).map(grapheme_width).sum() }
@@ -19,10 +19,25 @@ pub fn fit(text: Str, room: Int) -> Text {
 }
 
 fn grapheme_width(grapheme: Str) -> Int {
-  if unicode.display_width(grapheme) > 1 { return 18 }
-  if "mwMW@%…".contains(grapheme) { return 14 }
-  if "fijlrtI .,:;!'".contains(grapheme) { return 5 }
-  if not grapheme.is_ascii() or grapheme != grapheme.lower_ascii() { 11 } else { 8 }
+  columns = unicode.display_width(grapheme)
+  if columns > 1 { 9 * columns } else { char_width(unicode.nfc(grapheme).char_list()[0]) }
+}
+
+// A character is taken to be wide unless it's known not to be, as ⟹ and 𝕸 are over 20 pixels.
+fn char_width(c: Char) -> Int {
+  match c {
+    'f' | 'i' | 'j' | 'l' | 'r' | 't' | 'I' | ' ' | '.' | ',' | ':' | ';' | '!' | '\'' => 5
+    'm' | 'w' | 'M' | 'W' | '@' | '%' | '…' | '—' => 14
+    'A'..='Z' | '&' => 11
+    ' '..='~' => 8
+    '¼'..='¾' | 'Æ' | 'æ' | 'Œ' | 'œ' | 'Ŵ' | 'Ḁ'..='ỹ' | 'ф' | 'ш' | 'щ' => 14
+    '\u{a0}'..='ž' | 'ά'..='ώ' | 'а'..='ї' | '\u{200b}'..='–' | '‘'..='•' => 11
+    'Ǆ'..='ǅ' | 'Ǳ'..='ǲ' => 25
+    '\u{0}'..='\u{13ff}' | '─'..='➿' => 18  // Most other alphabets, and shapes such as ★.
+    '⸺' | '⸻' => 42
+    '\u{fdfd}' | '\u{12000}'..='\u{1254f}' => 160  // A whole phrase of Arabic, and cuneiform.
+    else => 25
+  }
 }
 
 expect fit("Moth", 100) == "Moth"
