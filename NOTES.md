@@ -36,6 +36,8 @@
   separate members, unless that whole name matches a voter.
 - Warnings come in the order of the entries file, before the standings. A run that's refused for bad
   input prints none.
+- IŞIK and Işık, or İpek and ipek, are two people, so such a voter can be counted twice, or for their
+  own team.
 - A voter's name or a title with nothing visible in it is refused as blank.
 - A column that's needed is refused if its heading is there twice. Other headings may repeat.
 - A file needn't end with a line break, so one that's cut off just after a row's last comma reads as
