@@ -1,24 +1,29 @@
 # Notes
 
 ## Open questions
-- **Is the voter `R&D` on the team `Sandy and R&D`?** The program says so, for the sake of rule 2,
-  though that name is neither one separate member nor all that's between two commas. In the same way,
-  a voter called `Ann & Bo` can't vote for `Ann & Bo & Cy`. The alternative is to count such votes.
+- **What should the overall chart's heading count as votes?** It adds up the Votes column, as a
+  category's does, so each entry gives its fewest. The alternative is every answer in the listed
+  categories.
 
 ## Rules that must always hold
 1. I get one say on each entry: my latest ballot, and no other.
 2. Nobody's vote for their own team counts, whichever of the allowed ways the team is written.
 3. A question that I skipped is no vote at all, and never a low one.
-4. A few lucky votes weigh less than broad support: a score lies between the entry's own average and
-   the overall mean, and more votes move it toward the entry's own.
+4. A few lucky votes weigh less than broad support: in a category, a score lies between the entry's
+   own average and the overall mean, and more votes move it toward the entry's own.
 5. My place is one more than the number of ranked entries that scored higher, so exact ties share it.
-   An entry with too few votes is shown, has no place, and takes nobody else's.
+   An entry with too few votes is shown, has no place, and takes nobody else's. My overall place
+   goes by the exact weighted scores, for any pull and weights.
 6. The bars are honest: low ratings go left, high ones go right, neutral ones straddle the center
-   evenly, and each is as wide as its share of the votes.
+   evenly, and each is as wide as its share of the votes. Overall, that's the weighted mean of its
+   shares.
 7. The same ballots and seed give the same ranges, and my range includes my place.
 8. A range is marked exactly when it rests on fewer than 10 votes, in the standings and the chart
-   alike, whatever the options.
+   alike, whatever the options. Overall, an entry's votes are its fewest in a listed category.
 9. Adding empty rows after a file's header never changes a result.
+10. A category's table and chart are the same whichever other categories I ask for, with or without
+    `--overall`.
+11. An overall ranking of one category has exactly that category's rows, ranges included.
 
 ## Other rules
 - A later ballot replaces the whole of an earlier one, so a skip in it withdraws the earlier answer.
@@ -31,6 +36,8 @@
 - A voter's name that has a semicolon, a comma or a line break is refused. A team may be empty, and a
   person may be on several.
 - `and` separates members in any case, if it has a space, an `&` or the name's edge on each side.
+- A voter is on a team if their name matches any run of neighboring members, so `Ann & Bo` can't vote
+  for `Ann & Bo & Cy`.
 - A warning names each unmatched member once, as first written in that team and in that order. Any
   ballot is a match, whatever its entry, and whether or not it counted. `Ann & Bo` is reported as its
   separate members, unless that whole name matches a voter.
@@ -40,6 +47,12 @@
   own team.
 - A voter's name or a title with nothing visible in it is refused as blank.
 - A column that's needed is refused if its heading is there twice. Other headings may repeat.
+- A category's name is checked once its outer spaces, including tabs and line breaks, are gone. Its
+  characters are Unicode code points, so an accent that's typed separately counts as one.
+- An empty item in either list, as after a last comma, is refused. A weight is only digits.
+- Two charts' files are the same if they differ only in case or in how an accent is typed, since
+  some disks take them to be.
+- A message about the ballots names a category in lower case.
 - A file needn't end with a line break, so one that's cut off just after a row's last comma reads as
   a skipped question.
 - The minimum isn't applied again in a resample. A ranked entry that draws no votes scores the mean.
@@ -47,6 +60,9 @@
 - Every bar has the same scale, 100% to each side.
 - A long title is shortened to end before the bars, with a tooltip. The viewer picks the font, so its
   width is a generous estimate.
+- A chart's own title and its weights are never shortened. The weights go on to more lines, and a
+  chart is widened if its title or one weight still wouldn't fit.
+- The overall chart's tooltips give a percentage to one decimal, with a half rounded up.
 - Bad input changes no chart, and a chart never overwrites an input. Each chart is saved whole.
 - The charts are saved one by one, so a run that's killed or fails while saving may leave older
   charts beside newer ones. Running it again mends that.
