@@ -92,9 +92,9 @@ fn heading(shown: Results) -> Html {
 
 fn column_heads(layout: Layout) -> Html {
   var key = List<Html>()
-  for rating in 1..=5 {
+  for rating in jam.ratings {
     (fill, ink) = paint(rating)
-    x = (rating - 3) * 36
+    x = (Int(rating) - 3) * 36
     key.push("""
       <rect x="{x - 18}" y="-44" width="36" height="18" fill="{fill}"/><text x="{x}" y="-31" fill="{ink}">{rating}★</text>
 
@@ -183,7 +183,7 @@ fn vote_cells(votes: Tally) -> Html {
 fn rating_bar(votes: Tally) -> Html {
   edges = bar.edges(votes)
   var parts = List<Html>()
-  for rating in 1..=5 {
+  for rating in jam.ratings {
     count = votes.count(rating)
     if count == 0 { continue }
 

@@ -1,6 +1,7 @@
 import unicode
 import ./chart_reader { read_chart }
 import ./resampling { PlaceRange }
+import ./samples { art }
 import ./score { Fraction }
 
 fn ranked(title: Str, counts: [Size; 5], place: Int, plausible: PlaceRange) -> Ranked {
@@ -17,7 +18,7 @@ fn chart_of(
   take unranked: List<Unranked> = [],
   mean: Fraction? = none,
 ) -> Text {
-  shown = Results { category: :art, mean, ranked, unranked }
+  shown = Results { category: art, mean, ranked, unranked }
   draw(shown, Rules { min_votes: 3, pull: 5 }, Plan { seed: 42, resamples: 1000 })
 }
 

@@ -3,7 +3,8 @@
 import csv
 import time { Timestamp }
 import unicode
-import ./jam { Ballot, Category, Entry, Rating }
+import ./categories { Category, max_categories }
+import ./jam { Answers, Ballot, Entry, Rating }
 import ./names { name_key, person, separates_names }
 import ./team { Team }
 
@@ -35,7 +36,7 @@ fn Problem.message(self) -> Text {
     :unknown_entry(title) => "\"{title}\" isn't in the list of entries"
     :bad_time(cell) => "expected a time such as 2027-01-03T18:30:00Z, but got \"{cell}\""
     :bad_rating(category, cell) =>
-      "expected 1 to 5 or an empty cell for {category.name}, but got \"{cell}\""
+      "expected 1 to 5 or an empty cell for {category.column}, but got \"{cell}\""
   }
 }
 
@@ -63,17 +64,20 @@ pub fn read_entries(text: Str) -> List<Entry> {
 }
 
 // Returns the ballots in the order of the file.
-pub fn read_ballots(text: Str, entries: [Entry]) -> List<Ballot> {
+pub fn read_ballots(text: Str, entries: [Entry], asked: [Category]) -> List<Ballot> {
   var positions = Map<Text, Size>()
   for position, entry in entries { positions[name_key(entry.title)] = position }
 
-  var rows = Table.open(text, ["voter", "entry", "time", "fun", "art", "theme"])
+  var columns: List<Str> = ["voter", "entry", "time"]
+  for category in asked { columns.push(category.column) }
+
+  var rows = Table.open(text, columns)
   var ballots = List<Ballot>()
-  while rows.next() { ballots.push(read_ballot(rows, positions)) }
+  while rows.next() { ballots.push(read_ballot(rows, positions, asked)) }
   ballots
 }
 
-fn read_ballot(row: Table, positions: Map<Text, Size>) -> Ballot {
+fn read_ballot(row: Table, positions: Map<Text, Size>, asked: [Category]) -> Ballot {
   name = row.cell("voter")
   voter = person(name) else fail row.bad_row(:blank_voter)
   if name.chars.any(separates_names) { fail row.bad_row(:several_voters(name)) }
@@ -81,20 +85,16 @@ fn read_ballot(row: Table, positions: Map<Text, Size>) -> Ballot {
   title = row.cell("entry")
   entry = positions.get(name_key(title)) else fail row.bad_row(:unknown_entry(title))
   written_time = row.cell("time")
+  cast_at = parse_time(written_time) else fail row.bad_row(:bad_time(written_time))
 
-  Ballot {
-    voter,
-    entry,
-    time: parse_time(written_time) else fail row.bad_row(:bad_time(written_time)),
-    fun: read_rating(row, :fun),
-    art: read_rating(row, :art),
-    theme: read_rating(row, :theme),
-  }
+  var answers: Answers = [none; max_categories]
+  for category in asked { answers[category.position] = read_rating(row, category) }
+  Ballot { voter, entry, time: cast_at, answers }
 }
 
 // Only an empty cell is a skip. Some forms export a skip as 0, but others mean "terrible" by it.
 fn read_rating(row: Table, category: Category) -> Rating? {
-  written = row.cell(category.name)
+  written = row.cell(category.column)
   if written.is_empty() { return none }
   rating = parse_rating(written) else fail row.bad_row(:bad_rating(category, written))
   rating

@@ -1,10 +1,12 @@
 import random
 import ./names { Person }
+import ./samples { answers, art, fun, theme }
 
 const header = "voter,entry,time,fun,art,theme\n"
+const usual: List<Category> = [fun, art, theme]
 
 fn two_entries() -> List<Entry> { read_entries("entry,team\nMoth,ann\nCafé,bo\n") }
-fn ballots_in(rows: Str) -> List<Ballot> { read_ballots(header + rows, two_entries()) }
+fn ballots_in(rows: Str) -> List<Ballot> { read_ballots(header + rows, two_entries(), usual) }
 
 test "a team's members are split at commas, semicolons and line breaks" {
   entries = read_entries("entry,team\n Moth ,\"Ann; BO, cy\nDee Dee;\"\nSolo,\n")
@@ -44,14 +46,12 @@ test "each entry needs a title of its own" {
 test "columns are found by name, in a spreadsheet's export" {
   text = "\u{feff}Theme,Comment, Art ,FUN,Time,Entry,Voter\r\n"
     + "1,\"Nice, short\",2,3,1970-01-01T00:00:07Z,Moth,cy\r\n"
-  expect read_ballots(text, two_entries()) == [
+  expect read_ballots(text, two_entries(), usual) == [
     Ballot {
       voter: Person("cy"),
       entry: 0,
       time: Timestamp.of(Moment.epoch() + 7s),
-      fun: 3,
-      art: 2,
-      theme: 1,
+      answers: answers([3, 2, 1]),
     },
   ]
 }
@@ -75,13 +75,13 @@ test "other columns change nothing, whatever they're called and wherever they ar
   expect read_entries(with_other_columns("entry,team", "Moth,ann", edit rng)) == [two_entries()[0]]
 
   row = "cy,Café,2027-01-03T10:00:00Z,1,2,3"
-  expect read_ballots(with_other_columns(header.trim(), row, edit rng), two_entries())
+  expect read_ballots(with_other_columns(header.trim(), row, edit rng), two_entries(), usual)
     == ballots_in(row)
 }
 
 test "a missing column is refused" {
   expect read_entries("") fails BadRow { line: 1, problem: :missing_column("entry") }
-  expect read_ballots("voter,entry,time,fun,art\n", []) fails BadRow {
+  expect read_ballots("voter,entry,time,fun,art\n", [], usual) fails BadRow {
     line: 1,
     problem: :missing_column("theme"),
   }
@@ -122,7 +122,7 @@ test "voters, members and titles match exactly when they read the same" (seed: I
   }
 
   entries = read_entries(listed)
-  ballots = read_ballots(header + cast, entries)
+  ballots = read_ballots(header + cast, entries, usual)
   expect Set.of(ballots.map(ballot => ballot.voter)).size == similar_names.size
   for at, ballot in ballots {
     expect ballot.entry == at and entries[at].team.members == Set.of([ballot.voter])
@@ -146,14 +146,14 @@ test "a name that reads as blank, or as another entry's title, is refused" (seed
 
 test "an empty cell is a skip" {
   ballot = ballots_in("cy,Moth,2027-01-03T10:00:00Z,,5, \n")[0]
-  expect ballot.rating(:fun) is none and ballot.rating(:art) == 5 and ballot.rating(:theme) is none
+  expect ballot.rating(fun) is none and ballot.rating(art) == 5 and ballot.rating(theme) is none
 }
 
 test "anything else that isn't 1 to 5 is refused" {
   written = each("0", "6", "-1", "3.5", "n/a", "99999999999999999999")
   expect ballots_in("cy,Moth,2027-01-03T10:00:00Z,1,{written},1\n") fails BadRow {
     line: 2,
-    problem: :bad_rating(:art, written),
+    problem: :bad_rating(art, written),
   }
 }
 
@@ -221,10 +221,11 @@ test "empty rows change nothing that's read, and errors keep their true lines" (
 
   cast = "cy,Moth,2027-01-03T10:00:00Z,1,2,3\ndee,Café,2027-01-03T10:00:00Z,,,\n"
   padded = with_empty_rows(header + cast, edit rng)
-  expect read_ballots(padded, two_entries()) == ballots_in(cast) and ballots_in(cast).size == 2
+  expect read_ballots(padded, two_entries(), usual) == ballots_in(cast)
+    and ballots_in(cast).size == 2
 
   line = padded.lines().size + 1
-  expect read_ballots("{padded},Moth,,,,\n", two_entries()) fails BadRow {
+  expect read_ballots("{padded},Moth,,,,\n", two_entries(), usual) fails BadRow {
     line,
     problem: :blank_voter,
   }
@@ -234,7 +235,7 @@ test "a row with anything in any cell is checked, even if that cell is unused" {
   var cells: List<Text> = List.filled(7, "")
   cells[each(0..7)] = each("x", "0", "\u{200b}")
   row = cells.join(",")
-  expect read_ballots("note,{header}{row}", two_entries()) fails BadRow { line: 2, .. }
+  expect read_ballots("note,{header}{row}", two_entries(), usual) fails BadRow { line: 2, .. }
   expect ballots_in(row) fails csv.ParseError { line: 2, kind: :wrong_cell_count }
 }
 

@@ -4,9 +4,9 @@
 import cli
 import io
 import system
+import ./categories { Category, chart_file }
 import ./chart
 import ./input
-import ./jam { Category }
 import ./ranking { Rules }
 import ./report
 import ./resampling { Plan, Resamples }
@@ -44,7 +44,7 @@ fn save_charts(options: Options, all_results: [Results], rules: Rules, plan: Pla
     path = chart_path(folder, shown.category)
     if io.is_same_file(path, options.ballots.path())
         or io.is_same_file(path, options.entries.path()) {
-      fail Failure.bad_input("{shown.category.name}.svg would overwrite an input")
+      fail Failure.bad_input("{chart_file(shown.category.title)} would overwrite an input")
     }
   }
 
@@ -53,13 +53,13 @@ fn save_charts(options: Options, all_results: [Results], rules: Rules, plan: Pla
   }
 }
 
-fn chart_path(folder: Path, category: Category) -> Path { "{folder}/{category.name}.svg" }
+fn chart_path(folder: Path, category: Category) -> Path { "{folder}/{chart_file(category.title)}" }
 
 fn run(options: Options) {
   // What's screened is what was read, and what's ranked is what passed, by the options given.
   claim before screening.screen(cast, listed) {
     any input.read_entries(_) returned read { identical(listed, read) }
-      and any input.read_ballots(_, known) returned read {
+      and any input.read_ballots(_, known, _) returned read {
         cast == read and identical(listed, known)
       }
   }
@@ -78,7 +78,7 @@ fn run(options: Options) {
   }
 
   ballots_text = read_text(options.ballots)
-  ballots = input.read_ballots(ballots_text, entries) catch e {
+  ballots = input.read_ballots(ballots_text, entries, categories.defaults) catch e {
     fail Failure.bad_input("{options.ballots.text()}: {e}")
   }
 
@@ -86,7 +86,7 @@ fn run(options: Options) {
   screened = screening.screen(ballots, entries)
   rules = Rules { min_votes: options.min_votes, pull: options.pull }
   plan = Plan { seed: options.seed, resamples: options.resamples }
-  all_results = Category.all.map(category => {
+  all_results = categories.defaults.map(category => {
     results.of_category(screened.counted, entries, category, rules, plan)
   })
 

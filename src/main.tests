@@ -3,6 +3,7 @@ import tasks
 import server/scenarios {
   CommandResult, check_concurrent, read_file, run_command, start_command, write_file,
 }
+import ./samples { art, fun, theme }
 
 const entries_csv = "entry,team\nMoth,ann\nKelp,bo;cy\nZinc,\nAxle,dee\n"
 
@@ -253,8 +254,8 @@ test "each category's chart is saved, in charts/ unless another folder is named"
   (option, folder) = each(("", "charts"), (" -o new/place", "new/place"))
   with_tool(() => {
     expect run_command("b e{option}").exit_code == 0
-    for category in Category.all {
-      svg = read_file("{folder}/{category.name}.svg") else panic("the chart is missing")
+    for category in [fun, art, theme] {
+      svg = read_file("{folder}/{category.column}.svg") else panic("the chart is missing")
       expect svg.contains("<title>{category.title} ratings</title>")
     }
   })
@@ -288,8 +289,8 @@ test "a chart that can't be saved is reported" with scenarios {
 }
 
 fn charts_in(folder: Str) -> List<Text> {
-  Category.all.map(
-    category => read_file("{folder}/{category.name}.svg") else panic("the chart is missing")
+  [fun, art, theme].map(
+    category => read_file("{folder}/{category.column}.svg") else panic("the chart is missing")
   )
 }
 
@@ -323,11 +324,11 @@ test "damaged ballots are refused or ranked, with no panic or hang" (position: u
   text = damage(ballots_csv, position, new_byte)
   entries = input.read_entries(entries_csv)
   _ = tasks.isolated(limits: tasks.Limits { cpu: :total(1s), memory: 1 << 28 }, () => {
-    ballots = input.read_ballots(text, entries) catch _ { return 0 }
+    ballots = input.read_ballots(text, entries, [fun, art, theme]) catch _ { return 0 }
     counted = screening.screen(ballots, entries).counted
     rules = Rules { min_votes: 1, pull: 5 }
     plan = Plan { seed: 1, resamples: 3 }
-    report.standings(results.of_category(counted, entries, :fun, rules, plan)).size
+    report.standings(results.of_category(counted, entries, fun, rules, plan)).size
   })
 }
 
@@ -335,7 +336,7 @@ test "damaged entries are refused or drawn, with no panic" (position: u16, new_b
   entries = input.read_entries(damage(entries_csv, position, new_byte)) catch _ { return }
   rules = Rules { min_votes: 1, pull: 5 }
   plan = Plan { seed: 1, resamples: 3 }
-  svg = chart.draw(results.of_category([], entries, :fun, rules, plan), rules, plan)
+  svg = chart.draw(results.of_category([], entries, fun, rules, plan), rules, plan)
   expect svg.count(">no votes<") == entries.size
 }
 

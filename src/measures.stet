@@ -1,5 +1,6 @@
 // Works out each entry's tally, rank and range in one category, from the ballots that count.
-import ./jam { Ballot, Category }
+import ./categories { Category }
+import ./jam { Ballot }
 import ./ranking { Rank, Rules, ranked_count }
 import ./resampling { PlaceRange, Plan, plausible_places }
 import ./score { Fraction, Pull }

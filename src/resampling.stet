@@ -3,7 +3,8 @@
 // all of their ratings, so a harsh or generous one still weighs on everything that they played.
 import parallel
 import random
-import ./jam { Ballot, Category, Rating }
+import ./categories { Category }
+import ./jam { Ballot, Rating }
 import ./names { Person }
 import ./ranking { Rank, ranked_count }
 import ./score { Pull, Totals }

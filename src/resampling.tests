@@ -1,9 +1,15 @@
 import time { Timestamp }
 import ./ranking { Rules }
+import ./samples { answers, fun }
 import ./tally
 
-fn cast(voter: Int, entry: Size, fun: Rating?) -> Ballot {
-  Ballot { voter: Person("voter {voter}"), entry, time: Timestamp.from_nanos(0), fun }
+fn cast(voter: Int, entry: Size, rating: Rating?) -> Ballot {
+  Ballot {
+    voter: Person("voter {voter}"),
+    entry,
+    time: Timestamp.from_nanos(0),
+    answers: answers([rating]),
+  }
 }
 
 // Returns the best and worst plausible places of the ranked entries.
@@ -13,9 +19,9 @@ fn ranges_of(
   seed: Int,
   resamples: Resamples = 400,
 ) -> List<(Int, Int)> {
-  totals = tally.tallies(ballots, :fun, entry_count).map(counts => counts.totals())
+  totals = tally.tallies(ballots, fun, entry_count).map(counts => counts.totals())
   ranks = ranking.ranks(totals, Rules { min_votes: 3, pull: 5 })
-  plausible_places(ballots, :fun, ranks, 5, Plan { seed, resamples })
+  plausible_places(ballots, fun, ranks, 5, Plan { seed, resamples })
     .filter_map(found => found.map(range => (range.best, range.worst)))
 }
 
@@ -23,7 +29,7 @@ fn ranges_of(
 fn close_race() -> List<Ballot> {
   var rng = random.new(7), ballots = List<Ballot>()
   for voter in 0..12 {
-    for entry in 0..10 { ballots.push(cast(voter, entry, 1 + rng.below(5))) }
+    for entry in 0..10 { ballots.push(cast(voter, entry, u8(1 + rng.below(5)))) }
   }
 
   ballots
@@ -42,7 +48,7 @@ test "a range is widened to hold the real place" {
 test "voters are drawn whole, so entries that each voter rated alike stay tied" {
   var ballots = List<Ballot>()
   for voter in 0..20 {
-    for entry in 0..3 { ballots.push(cast(voter, entry, 1 + voter % 5)) }
+    for entry in 0..3 { ballots.push(cast(voter, entry, u8(1 + voter % 5))) }
   }
 
   expect ranges_of(ballots, 3, 1) == [(1, 1), (1, 1), (1, 1)]
@@ -51,8 +57,8 @@ test "voters are drawn whole, so entries that each voter rated alike stay tied" 
 test "three votes leave a wider range than fifty" {
   var ballots: List<Ballot> = [cast(0, 0, 1), cast(1, 0, 3), cast(2, 0, 5)]
   for voter in 0..50 {
-    ballots.extend([cast(voter, 1, 5), cast(voter, 2, 3 + Int(voter < 5))])
-    ballots.extend([cast(voter, 3, 3 - Int(voter < 5)), cast(voter, 4, 1)])
+    ballots.extend([cast(voter, 1, 5), cast(voter, 2, u8(3 + Int(voter < 5)))])
+    ballots.extend([cast(voter, 3, u8(3 - Int(voter < 5))), cast(voter, 4, 1)])
   }
 
   expect ranges_of(ballots, 5, 1) == [(2, 4), (1, 1), (2, 3), (3, 4), (5, 5)]

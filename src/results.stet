@@ -1,6 +1,7 @@
 // Puts together one category's results, in the order that they're shown.
 import unicode
-import ./jam { Ballot, Category, Entry }
+import ./categories { Category }
+import ./jam { Ballot, Entry }
 import ./measures { Measures, is_mean_of, is_score_of, measure }
 import ./ranking { Rank, Rules }
 import ./resampling { PlaceRange, Plan }

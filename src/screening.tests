@@ -1,5 +1,6 @@
 import time { Timestamp }
 import ./jam { Rating }
+import ./samples { answers }
 import ./team { Team }
 
 // Ann made Moth, and Ann and Bo made Kelp.
@@ -11,7 +12,12 @@ const moth = 0
 const kelp = 1
 
 fn cast(voter: Str, entry: Size, minute: u8, fun: Rating?) -> Ballot {
-  Ballot { voter: Person(voter), entry, time: Timestamp.of(Moment.epoch() + 1m * Int(minute)), fun }
+  Ballot {
+    voter: Person(voter),
+    entry,
+    time: Timestamp.of(Moment.epoch() + 1m * Int(minute)),
+    answers: answers([fun]),
+  }
 }
 
 test "the latest ballot counts, wherever it is in the file" {

@@ -1,5 +1,6 @@
 // Counts the ratings in one category.
-import ./jam { Ballot, Category, Rating }
+import ./categories { Category }
+import ./jam { Ballot, Rating }
 import ./score { Totals }
 
 // How many voters gave one entry each rating, from 1 to 5.

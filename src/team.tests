@@ -2,6 +2,7 @@ import random
 import ./input
 import ./report
 import ./screening
+import ./samples { art, fun, theme }
 
 fn is_on(written: Str, voter: Str) -> Bool {
   Team(written).has(person(voter) else panic("the name is blank"))
@@ -68,7 +69,7 @@ test "however a team is written, just the people who aren't on it can vote for i
   members = some_people(edit rng)
   entries = input.read_entries("entry,team\nMoth,{write_team(members, edit rng)}\n")
   for voter in people {
-    ballots = input.read_ballots(header + ballot_row(voter, "Moth"), entries)
+    ballots = input.read_ballots(header + ballot_row(voter, "Moth"), entries, [fun, art, theme])
     expect screening.screen(ballots, entries).counted.is_empty() == members.has(voter)
   }
 }
@@ -88,7 +89,8 @@ test "just the members who cast no ballot at all are reported" (seed: Int) {
     .flat_map(member => member.replace(" and ", "&").split('&').map(part => "\"{part.trim()}\""))
   line = "no voter matches {Set.of(absent).keys().join(", ")} of \"Moth\""
   expected: List<Text> = if absent.is_empty() { [] } else { [line] }
-  expect report.warnings(input.read_ballots(header + rows, entries), entries) == expected
+  expect report.warnings(input.read_ballots(header + rows, entries, [fun, art, theme]), entries)
+    == expected
 }
 
 test "a whole name's match doesn't cover a member who is also listed apart from it" {

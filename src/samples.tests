@@ -1,0 +1,13 @@
+// Values that several modules' tests start from.
+import ./categories { Category, max_categories }
+import ./jam { Answers, Rating }
+
+pub const fun = Category("Fun", 0)
+pub const art = Category("Art", 1)
+pub const theme = Category("Theme", 2)
+
+pub fn answers(given: [Rating?]) -> Answers {
+  var all: Answers = [none; max_categories]
+  for position, rating in given { all[position] = rating }
+  all
+}
