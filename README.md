@@ -1,7 +1,8 @@
 # jam-bars
 
-Ranks a game jam's entries for fun, art and theme, fairly even when one got three votes and another
-got fifty. It prints the standings, and saves a diverging bar chart for each category.
+Ranks a game jam's entries for fun, art and theme, or in categories of its own, fairly even when one
+got three votes and another got fifty. It prints the standings, and saves a diverging bar chart for
+each category.
 
     stet build
     tmp/main demo/ballots.csv demo/entries.csv
@@ -18,7 +19,8 @@ Then open charts/fun.svg, charts/art.svg or charts/theme.svg in a browser. The d
 
 | Option | Default | Meaning |
 |-|-|-|
-| `-o`, `--out DIR` | charts | The folder for the charts. Earlier ones there are replaced. |
+| `-o`, `--out DIR` | charts | The folder for the charts. Those that this run makes replace earlier ones, and others are left alone. |
+| `--categories LIST` | Fun,Art,Theme | 1 to 10 categories, in the order of their tables. |
 | `--min-votes N` | 3 | The votes that an entry needs to be ranked in a category. |
 | `--pull N` | 5 | The imaginary votes at the overall mean that each entry is given, from 1 to 1,000,000. |
 | `--seed N` | 1 | Chooses the resamples. It never changes a score or a place. |
@@ -31,6 +33,11 @@ Both files are UTF-8 CSV. Columns may be in any order, and other columns are ign
 
     voter,entry,time,fun,art,theme
     eli,Moth & Flame,2027-01-03T18:30:00Z,5,4,
+
+Each category needs a column. With `--categories "Fun,Level Design"`, the second table and chart are
+titled `Level Design`, and saved as level-design.svg. A name has 1 to 40 characters, with something
+visible and no `=`, `/`, `\` or control character, and isn't `voter`, `entry` or `time`. No two may
+share a column or a file.
 
 A rating is 1 to 5, or empty for a skipped question. A time is RFC 3339, and is UTC if it has no
 offset. The second file lists every entry once, with its team:

@@ -1,8 +1,12 @@
-// The questions that a jam's ballots ask.
+// The questions that a jam's ballots ask, as its organizers list them on the command line.
 import unicode
 import ./names { name_key }
 
 pub const max_categories = 10
+const max_title_size = 40
+
+// Every ballot has these, whatever its categories.
+pub const fixed_columns: List<Text> = ["voter", "entry", "time"]
 
 pub type Position = Int where 0 <= it < max_categories
 
@@ -16,9 +20,74 @@ pub fn Category.new(title: Str, position: Position) -> Category {
   Category { title, column: name_key(title), position }
 }
 
-pub const defaults: List<Category> = [Category("Fun", 0), Category("Art", 1), Category("Theme", 2)]
-
 pub fn chart_file(title: Str) -> Text { "{unicode.words(unicode.lower(title)).join("-")}.svg" }
 
-expect chart_file("Level \u{a0}Design") == "level-design.svg"
-expect chart_file("ÉTÉ - Größe") == "été---größe.svg"
+pub type Problem =
+  | too_many
+  | blank_name
+  | long_name(Text)
+  | bad_character(Text)
+  | fixed_column(Text)
+  | repeated(Text)
+  | same_file(Text, Text)
+
+Problem is Shown {
+  fn text(self) -> Text {
+    match self {
+      :too_many => "there are more than {max_categories} categories"
+      :blank_name => "a name is blank"
+      :long_name(name) => "\"{name}\" has more than {max_title_size} characters"
+      :bad_character(name) => "\"{name}\" has =, a slash, a backslash or a control character in it"
+      :fixed_column(name) => "the column \"{name}\" can't be a category"
+      :repeated(name) => "\"{name}\" is listed twice"
+      :same_file(first, second) =>
+        "\"{first}\" and \"{second}\" would both be saved as {chart_file(first)}"
+    }
+  }
+}
+
+// Reads a list such as "Fun, Level Design".
+pub fn parse(list: Str) -> List<Category> {
+  // No two categories share a column, or a place among a ballot's answers.
+  claim if succeeds {
+    every i, a in result {
+      a.position == i and every j, b in result { i == j or a.column != b.column }
+    }
+  }
+
+  var listed = List<Category>()
+  for name in list.split(',') {
+    position = Position.of(listed.size) else fail Problem.too_many
+    category = Category(unicode.trim(name), position)
+    check_name(category)
+    if listed.any(other => other.column == category.column) {
+      fail Problem.repeated(category.title)
+    }
+
+    if owner_of_file(listed, category.title) is some(other) {
+      fail Problem.same_file(other.title, category.title)
+    }
+
+    listed.push(category)
+  }
+
+  listed
+}
+
+fn check_name(category: Category) {
+  title = category.title
+  if category.column.is_empty() { fail Problem.blank_name }
+  if title.char_count() > max_title_size { fail Problem.long_name(title) }
+  if title.has_controls() or title.chars.any(c => c is '=' | '/' | '\\') {
+    fail Problem.bad_character(title)
+  }
+
+  if fixed_columns.has(category.column) { fail Problem.fixed_column(title) }
+}
+
+// Finds the category whose chart a chart with this title would replace. Some disks ignore case, and
+// how an accent is typed.
+fn owner_of_file(listed: [Category], title: Str) -> Category? {
+  key = unicode.name_key(chart_file(title))
+  listed.first_where(other => unicode.name_key(chart_file(other.title)) == key)
+}

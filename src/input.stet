@@ -3,7 +3,7 @@
 import csv
 import time { Timestamp }
 import unicode
-import ./categories { Category, max_categories }
+import ./categories { Category, fixed_columns, max_categories }
 import ./jam { Answers, Ballot, Entry, Rating }
 import ./names { name_key, person, separates_names }
 import ./team { Team }
@@ -68,10 +68,7 @@ pub fn read_ballots(text: Str, entries: [Entry], asked: [Category]) -> List<Ball
   var positions = Map<Text, Size>()
   for position, entry in entries { positions[name_key(entry.title)] = position }
 
-  var columns: List<Str> = ["voter", "entry", "time"]
-  for category in asked { columns.push(category.column) }
-
-  var rows = Table.open(text, columns)
+  var rows = Table.open(text, fixed_columns + asked.map(category => category.column))
   var ballots = List<Ballot>()
   while rows.next() { ballots.push(read_ballot(rows, positions, asked)) }
   ballots
@@ -114,7 +111,7 @@ fn parse_time(text: Str) -> Timestamp? {
 type Table { reader: csv.Reader, headings: List<Text> }
 
 // Fails unless each of `columns` is there exactly once.
-fn Table.open(text: Str, columns: [Str]) -> Table {
+fn Table.open(text: Str, columns: [Text]) -> Table {
   var reader = csv.reader(text, ',')
   headings = if reader.next() { reader.row.map(heading => name_key(heading)) } else { [] }
   opened = Table { reader, headings }

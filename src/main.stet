@@ -14,19 +14,23 @@ import ./results { Results }
 import ./score { Positive, Pull }
 import ./screening
 
-// Ranks a game jam's entries for fun, art and theme, and saves a chart for each.
+// Ranks a game jam's entries in each of its categories, and saves a chart for each.
 data Options {
-  ballots: cli.File,            // CSV with the columns voter, entry, time, fun, art and theme
-  entries: cli.File,            // CSV with the columns entry and team
-  out: cli.File?,               // folder for fun.svg, art.svg and theme.svg (default: charts)
-  min_votes: Positive = 3,      // votes that an entry needs to be ranked in a category
-  pull: Pull = 5,               // imaginary votes at the overall mean that each entry is given
-  seed: Int = 1,                // chooses the resamples, and never changes a score or a place
+  ballots: cli.File,  // CSV with the columns voter, entry and time, and one for each category
+  entries: cli.File,  // CSV with the columns entry and team
+  out: cli.File?,  // folder for the charts (default: charts)
+  categories: Text = "Fun,Art,Theme",  // the categories to rank, with commas between them
+  min_votes: Positive = 3,  // votes that an entry needs to be ranked in a category
+  pull: Pull = 5,  // imaginary votes at the overall mean that each entry is given
+  seed: Int = 1,  // chooses the resamples, and never changes a score or a place
   resamples: Resamples = 1000,  // how many times to resample the voters
 }
 
 Options is cli.Cli {
-  ballots as "BALLOTS", entries as "ENTRIES", out as "-o --out DIR"
+  ballots as "BALLOTS",
+  entries as "ENTRIES",
+  out as "-o --out DIR",
+  categories as "--categories LIST"
 }
 
 type Failure = bad_input(Text) | write_failed(Text)
@@ -72,13 +76,17 @@ fn run(options: Options) {
       }
   }
 
+  asked = categories.parse(options.categories) catch e {
+    fail Failure.bad_input("--categories: {e}")
+  }
+
   entries_text = read_text(options.entries)
   entries = input.read_entries(entries_text) catch e {
     fail Failure.bad_input("{options.entries.text()}: {e}")
   }
 
   ballots_text = read_text(options.ballots)
-  ballots = input.read_ballots(ballots_text, entries, categories.defaults) catch e {
+  ballots = input.read_ballots(ballots_text, entries, asked) catch e {
     fail Failure.bad_input("{options.ballots.text()}: {e}")
   }
 
@@ -86,7 +94,7 @@ fn run(options: Options) {
   screened = screening.screen(ballots, entries)
   rules = Rules { min_votes: options.min_votes, pull: options.pull }
   plan = Plan { seed: options.seed, resamples: options.resamples }
-  all_results = categories.defaults.map(category => {
+  all_results = asked.map(category => {
     results.of_category(screened.counted, entries, category, rules, plan)
   })
 

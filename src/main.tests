@@ -261,6 +261,48 @@ test "each category's chart is saved, in charts/ unless another folder is named"
   })
 }
 
+test "a jam's own categories get tables and charts, and no other chart changes" with scenarios {
+  with_tool(() => {
+    usual = run_command("b e").stdout.split_text("\n\n").map(table => "{table}")
+    before = charts_in("charts")
+    write_file("b", ballots_csv.replace("fun,art,theme", "AUDIO,level design,fun"))
+    tables = [usual[0], usual[2].replace("Art", "Level  Design"), usual[1].replace("Fun", "Audio")]
+    expect run_command("b e --categories ' Level  Design, Audio'")
+      == CommandResult { stdout: tables.join("\n\n") + "\n" }
+    expect read_file("charts/level-design.svg") == before[1].replace(">Art", ">Level  Design")
+    expect read_file("charts/audio.svg") == before[0].replace(">Fun", ">Audio")
+    expect charts_in("charts") == before
+  })
+}
+
+test "each category needs its column, and mustn't overwrite an input" with scenarios {
+  with_tool(() => {
+    expect run_command("b e --categories 'Fun,Level Design'")
+      == refusal("b: line 1: there's no column called \"level design\"")
+    write_file("level-design.svg", ballots_csv.replace("theme", "level design"))
+    expect run_command("level-design.svg e -o . --categories 'Fun,Level Design'")
+      == refusal("level-design.svg would overwrite an input")
+    expect read_file("fun.svg") is none
+  })
+}
+
+test "a bad list of categories says what's wrong, and saves no chart" with scenarios {
+  long = "x".repeat(41)
+  (rest, message) = each(
+    ("a,b,c,d,e,f,g,h,i,j", "there are more than 10 categories"),
+    ("", "a name is blank"),
+    ("{long}", "\"{long}\" has more than 40 characters"),
+    ("../art", `"../art" has =, a slash, a backslash or a control character in it`),
+    ("Time", `the column "Time" can't be a category`),
+    ("FUN", `"FUN" is listed twice`),
+    ("A B,a-b", `"A B" and "a-b" would both be saved as a-b.svg`),
+  )
+  with_tool(() => {
+    expect run_command("b e --categories 'Fun,{rest}'") == refusal("--categories: {message}")
+    expect read_file("charts/fun.svg") is none
+  })
+}
+
 test "bad input leaves the earlier charts alone" with scenarios {
   with_tool(() => {
     expect run_command("b e").exit_code == 0

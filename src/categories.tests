@@ -1,0 +1,40 @@
+fn titles_in(list: Str) -> List<Text> { parse(list).map(category => category.title) }
+
+test "a title is as it's written, without its outer spaces" {
+  expect parse("Fun,\u{a0}Level  DESIGN\t") == [
+    Category { title: "Fun", column: "fun", position: 0 },
+    Category { title: "Level  DESIGN", column: "level design", position: 1 },
+  ]
+  expect titles_in("Overall,team,..,R&D <3") == ["Overall", "team", "..", "R&D <3"]
+}
+
+expect chart_file("Level \u{a0}Design") == "level-design.svg"
+expect chart_file("ÉTÉ - Größe") == "été---größe.svg"
+
+test "there may be 10 categories, and 40 characters in each" {
+  expect parse("a,b,c,d,e,f,g,h,i,j").size == 10
+  expect parse("a,b,c,d,e,f,g,h,i,j,k") fails :too_many
+
+  character = each("x", "é", "𝕸")
+  expect titles_in(" {character.repeat(40)} ") == [character.repeat(40)]
+  expect parse(character.repeat(41)) fails :long_name(_)
+}
+
+test "a name needs something visible" {
+  expect parse(each("", " ", "Fun,", ",Fun", "Fun,,Art", "\u{200b} \u{feff}")) fails :blank_name
+}
+
+test "a name can't look like a weight or a path, or have a control character" {
+  character = each("=", "/", "\\", "\t", "\n", "\u{0}", "\u{1b}", "\u{7f}", "\u{85}")
+  expect parse("a{character}b") fails :bad_character(_)
+}
+
+test "a name can't match a column that every ballot has" {
+  expect parse(each("voter", "Fun, ENTRY", "Ti\u{200b}me")) fails :fixed_column(_)
+}
+
+test "no two categories share a column or a file" {
+  expect parse(each("Fun,Art,FUN", "a b,a  b", "Fun,F\u{200b}un", "é,e\u{301}")) fails :repeated(_)
+  expect parse(each("Level Design,Fun,level-design", "é a,E\u{301}-a")) fails :same_file(_, _)
+  expect parse("a b,a--b,ab,a_b").size == 4
+}
