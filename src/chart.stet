@@ -60,7 +60,7 @@ pub fn draw(shown: Results, rules: Rules, plan: Plan) -> Text {
     top += row_height
   }
 
-  width = layout.width()
+  width = max(layout.width(), heading_width(shown) + 2 * margin)
   note = shown.few_votes_note()
   height = top + if note is none { 72 } else { 90 }
   svg: Html = """
@@ -78,6 +78,9 @@ fn title_room(titles: [Text]) -> Int {
   for title in titles { room = max(room, label.width(title)) }
   min(room, max_title_room)
 }
+
+// The title's font is twice the usual size, and bold adds up to a fifth.
+fn heading_width(shown: Results) -> Int { label.unjoined_width(shown.category.title) * 12 / 5 }
 
 fn heading(shown: Results) -> Html {
   votes = shown.ranked.sum(row => row.tally.votes()) + shown.unranked.sum(row => row.tally.votes())

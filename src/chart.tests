@@ -1,4 +1,5 @@
 import unicode
+import ./categories { Category }
 import ./chart_reader { read_chart }
 import ./resampling { PlaceRange }
 import ./samples { art }
@@ -153,6 +154,30 @@ test "by a browser's measure, a title ends before the bars, and isn't cut very s
     expect measured_width(title.text) < room
     expect unicode.grapheme_count(title.text.replace("&amp;", "&")) == count
       or measured_width(title.text) > room / 2.0
+  }
+}
+
+// These were measured in the same way, at 28 pixels and bold.
+const measured_heading_widths: Map<Text, F64> = Map.of_pairs([
+  ("r", 10.9),
+  ("b", 17.1),
+  ("W", 26.43),
+  ("Æ", 28.0),
+  ("Ж", 25.31),
+  ("‱", 48.59),
+  ("𝕸", 42.64),
+  ("😀", 34.94),
+  ("\u{1ad0}", 10.23),  // A combining mark that no font had.
+])
+
+test "by a browser's measure, a category's whole title is on its chart" {
+  character = each(measured_heading_widths.keys())
+  for count in [1, 20, 40] {
+    category = Category(character.repeat(count), 0)
+    shown = Results { category, mean: none, ranked: [], unranked: [] }
+    drawn = read_chart(draw(shown, Rules { min_votes: 3, pull: 5 }, Plan { seed: 1, resamples: 1 }))
+    expect drawn.heading[0] == category.title
+    expect F64(margin) + F64(count) * measured_heading_widths[character] < drawn.width
   }
 }
 

@@ -12,13 +12,20 @@ pub data Strip { best: F64, dot: F64, worst: F64 }
 
 pub data ChartRow { center: F64, y: F64, tags: List<Tag> }
 
-pub data Chart { heading: List<Text>, height: F64, heads: ChartRow, rows: List<ChartRow> }
+pub data Chart {
+  heading: List<Text>,
+  width: F64,
+  height: F64,
+  heads: ChartRow,
+  rows: List<ChartRow>,
+}
 
 pub fn read_chart(svg: Str) -> Chart {
   groups = svg.split_text("<g transform=\"translate(").list()
   top = tags_in(groups[0])
   Chart {
     heading: top.filter(tag => tag.is_a("text")).map(tag => tag.text),
+    width: only(top, tag => tag.is_a("svg")).number("width"),
     height: only(top, tag => tag.is_a("svg")).number("height"),
     heads: read_row(groups[1]),
     rows: groups[2..].map(read_row),

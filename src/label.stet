@@ -4,6 +4,9 @@ import unicode
 
 pub fn width(text: Str) -> Int { unicode.graphemes(text).map(grapheme_width).sum() }
 
+// Leaves room for each character by itself, as a font draws the marks that it can't join.
+pub fn unjoined_width(text: Str) -> Int { unicode.nfc(text).char_list().sum(c => width("{c}")) }
+
 // Shortens `text` with an ellipsis if it's wider than `room`.
 pub fn fit(text: Str, room: Int) -> Text {
   if width(text) <= room { return text }
