@@ -6,16 +6,31 @@ pub type Positive = Int where it >= 1
 // How many imaginary votes, each at the overall mean, are added to every entry.
 pub type Pull = Int where 1 <= it <= 1_000_000
 
-// It isn't reduced, so compare values with `is_above`, and not with `==`.
-pub data Fraction { numerator: Int, denominator: Positive }
+// A fraction of any size. It isn't reduced, so compare values with `is_above`, and not with `==`.
+pub trait Ratio: Copy + Owned + Equal {
+  spec top(self) -> Int
 
-pub fn Fraction.is_above(self, other: Fraction) -> Bool {
-  claim result == (@numerator * other.denominator > other.numerator * @denominator)
+  spec bottom(self) -> Int
+    claim result >= 1
 
-  i128(@numerator) * other.denominator > i128(other.numerator) * @denominator
+  is_above(self, other: Self) -> Bool uses nothing
+    claim result == (@top() * other.bottom() > other.top() * @bottom())
 }
 
-pub proof fn stays_above(top: Fraction, middle: Fraction, bottom: Fraction) {
+pub data Fraction { numerator: Int, denominator: Positive }
+
+pub Fraction is Ratio {
+  spec fn top(self) -> Int { @numerator }
+  spec fn bottom(self) -> Int { @denominator }
+
+  fn is_above(self, other: Fraction) -> Bool {
+    claim result == (@numerator * other.denominator > other.numerator * @denominator)
+
+    i128(@numerator) * other.denominator > i128(other.numerator) * @denominator
+  }
+}
+
+pub proof fn stays_above<R: Ratio>(top: R, middle: R, bottom: R) {
   claim if top.is_above(middle) and not bottom.is_above(middle) { top.is_above(bottom) }
 }
 
@@ -89,7 +104,7 @@ proof fn same_sign(a: Int, a_factor: Int, b: Int, b_factor: Int) {
 }
 
 // Returns each score's place, as in 1, 2, 2, 4. An entry with no score has no place.
-pub fn places(scores: [Fraction?]) -> List<Int?> {
+pub fn places<R: Ratio>(scores: [R?]) -> List<Int?> {
   claim result.size == scores.size
   claim every at, score in scores {
     if score is some(mine) {
@@ -113,7 +128,7 @@ pub fn places(scores: [Fraction?]) -> List<Int?> {
   scores.map(score => score.map(mine => place_among(best_first, mine)))
 }
 
-fn sorted_best_first(take scores: List<Fraction>) -> List<Fraction> {
+fn sorted_best_first<R: Ratio>(take scores: List<R>) -> List<R> {
   claim is_permutation(result, old scores)
   claim result.sorted((a, b) => a.is_above(b))
 
@@ -121,7 +136,7 @@ fn sorted_best_first(take scores: List<Fraction>) -> List<Fraction> {
   scores
 }
 
-fn place_among(best_first: [Fraction], mine: Fraction) -> Int {
+fn place_among<R: Ratio>(best_first: [R], mine: R) -> Int {
   proved require best_first.sorted((a, b) => a.is_above(b))
   claim result == 1 + best_first.count(theirs => theirs.is_above(mine))
 
@@ -129,7 +144,7 @@ fn place_among(best_first: [Fraction], mine: Fraction) -> Int {
 }
 
 // Dropping the unranked entries and sorting the rest doesn't change how many are above a score.
-proof fn same_rivals(scores: [Fraction?], best_first: [Fraction], mine: Fraction) {
+proof fn same_rivals<R: Ratio>(scores: [R?], best_first: [R], mine: R) {
   require is_permutation(best_first, scores.filter_map(score => score))
   claim best_first.count(theirs => theirs.is_above(mine))
     == scores.count(other => other is some(theirs) and theirs.is_above(mine))
@@ -137,7 +152,7 @@ proof fn same_rivals(scores: [Fraction?], best_first: [Fraction], mine: Fraction
   gaps_are_no_rivals(scores, mine)
 }
 
-proof fn gaps_are_no_rivals(scores: [Fraction?], mine: Fraction) {
+proof fn gaps_are_no_rivals<R: Ratio>(scores: [R?], mine: R) {
   claim scores.filter_map(score => score).count(theirs => theirs.is_above(mine))
     == scores.count(other => other is some(theirs) and theirs.is_above(mine))
 

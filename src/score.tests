@@ -24,16 +24,16 @@ test "different votes can make an exact tie" {
   // 30/8 and 60/16.
   few = adjusted(Totals { votes: 3, stars: 15 }, overall, 5)
   more = adjusted(Totals { votes: 11, stars: 45 }, overall, 5)
-  expect places([few, more]) == [1, 1]
+  expect places<Fraction>([few, more]) == [1, 1]
 }
 
 test "a tie shares a place, and leaves a gap" {
   scores: List<Fraction?> = [fraction(2, 1), fraction(7, 2), none, fraction(4, 1), fraction(14, 4)]
   expect places(scores) == [4, 2, none, 1, 2]
-  expect places([]).is_empty()
+  expect places<Fraction>([]).is_empty()
 }
 
 test "scores that a float couldn't tell apart aren't tied" {
   big = 1_000_000_000_000_000_000
-  expect places([fraction(3 * big, big), fraction(3 * big + 1, big)]) == [2, 1]
+  expect places<Fraction>([fraction(3 * big, big), fraction(3 * big + 1, big)]) == [2, 1]
 }
