@@ -1,11 +1,13 @@
 // The shape of one diverging bar.
-import ./tally { Tally }
+import big { Integer }
+import ./blend { Blend }
+import ./jam { Rating }
 
 // How far a bar goes from the center if every vote is on one side, in hundredths of a pixel.
 pub const reach = 24_000
 
 // Returns distances to the right of the center. Rating r's part runs from edge r - 1 to edge r.
-pub fn edges(votes: Tally) -> [Int; 6] {
+pub fn edges(votes: Blend) -> [Int; 6] {
   require votes.votes() > 0
 
   // Neutral votes straddle the center evenly, with low ones to their left and high to their right.
@@ -14,23 +16,34 @@ pub fn edges(votes: Tally) -> [Int; 6] {
   claim 0 <= result[3] <= result[4] <= result[5] <= reach
 
   // Each part is as wide as its share, to within two units, and a rating that nobody gave has none.
-  claim every at in 0..5 {
-    spec width = result[at + 1] - result[at]
-    (width - 2) * votes.votes() < votes.counts[at] * reach < (width + 2) * votes.votes()
-      and (votes.counts[at] > 0 or width == 0)
+  claim every rating: Rating {
+    spec width = result[rating] - result[rating - 1]
+    spec part = votes.share(rating).numerator.value()
+    spec whole = votes.share(rating).denominator.value()
+    (width - 2) * whole < part * reach < (width + 2) * whole and (part > 0 or width == 0)
   }
 
-  // Both sides are measured outward, so that they round alike.
-  total = votes.votes()
-  neutral = votes.count(3)
+  // The five shares have the same denominator.
+  neutral = votes.share(3)
+  total = neutral.denominator
+
+  // Both sides are measured outward, in halves, so that they round alike.
+  to_3 = neutral.numerator
+  to_2 = to_3.add(votes.share(2).numerator.mul_int(2))
+  to_1 = to_2.add(votes.share(1).numerator.mul_int(2))
+  to_4 = to_3.add(votes.share(4).numerator.mul_int(2))
+  to_5 = to_4.add(votes.share(5).numerator.mul_int(2))
   [
-    -distance(neutral + 2 * (votes.count(2) + votes.count(1)), total),
-    -distance(neutral + 2 * votes.count(2), total),
-    -distance(neutral, total),
-    distance(neutral, total),
-    distance(neutral + 2 * votes.count(4), total),
-    distance(neutral + 2 * (votes.count(4) + votes.count(5)), total),
+    -distance(to_1, total),
+    -distance(to_2, total),
+    -distance(to_3, total),
+    distance(to_3, total),
+    distance(to_4, total),
+    distance(to_5, total),
   ]
 }
 
-fn distance(half_votes: Int, total: Int) -> Int { half_votes * (reach / 2) / total }
+fn distance(halves: Integer, total: Integer) -> Int {
+  halves.mul_int(reach / 2).div_rem_floor(total)?.quotient.to_int()
+    else panic("a share is from 0 to 1")
+}

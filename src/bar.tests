@@ -1,4 +1,6 @@
-fn edges_of(counts: [Size; 5]) -> [Int; 6] { edges(Tally { counts }) }
+import ./samples { blend_of }
+
+fn edges_of(counts: [Size; 5]) -> [Int; 6] { edges(blend_of([(1, counts)])) }
 
 test "a unanimous bar reaches the end of its side, or is split in half if it's neutral" {
   expect edges_of([7, 0, 0, 0, 0]) == [-24_000, 0, 0, 0, 0, 0]
@@ -16,4 +18,9 @@ test "opposite votes make a mirror image" (given: [u8; 5]) {
   one = edges_of([a, b, c, d, e])
   other = edges_of([e, d, c, b, a])
   for at in 0..6 { expect one[at] == -other[5 - at] }
+}
+
+test "fives at twice the weight of ones go two thirds rightward" (fives: u32, ones: u32) {
+  mixed = blend_of([(2, [0, 0, 0, 0, 1 + Int(fives)]), (1, [1 + Int(ones), 0, 0, 0, 0])])
+  expect edges(mixed) == [-8000, 0, 0, 0, 0, 16_000]
 }

@@ -1,6 +1,7 @@
 // Draws one category's results as an SVG. Positions are in pixels unless they say otherwise.
 import markup
 import ./bar
+import ./blend { Blend, Part }
 import ./jam { Rating }
 import ./label
 import ./ranking { Rules }
@@ -184,7 +185,7 @@ fn vote_cells(votes: Tally) -> Html {
 }
 
 fn rating_bar(votes: Tally) -> Html {
-  edges = bar.edges(votes)
+  edges = bar.edges(Blend { parts: [Part { weight: 1, tally: votes }] })
   var parts = List<Html>()
   for rating in jam.ratings {
     count = votes.count(rating)

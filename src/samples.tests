@@ -1,6 +1,9 @@
 // Values that several modules' tests start from.
+import ./blend { Blend, Part }
 import ./categories { Category, max_categories }
 import ./jam { Answers, Rating }
+import ./tally { Tally }
+import ./weighted { Weight }
 
 pub const fun = Category("Fun", 0)
 pub const art = Category("Art", 1)
@@ -10,4 +13,8 @@ pub fn answers(given: [Rating?]) -> Answers {
   var all: Answers = [none; max_categories]
   for position, rating in given { all[position] = rating }
   all
+}
+
+pub fn blend_of(parts: [(Weight, [Size; 5])]) -> Blend {
+  Blend { parts: parts.map(((weight, counts)) => Part { weight, tally: Tally { counts } }) }
 }
