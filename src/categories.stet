@@ -1,6 +1,7 @@
 // The questions that a jam's ballots ask, as its organizers list them on the command line.
 import unicode
 import ./names { name_key }
+import ./weighted { Weight }
 
 pub const max_categories = 10
 const max_title_size = 40
@@ -18,6 +19,32 @@ pub data Category {
 
 pub fn Category.new(title: Str, position: Position) -> Category {
   Category { title, column: name_key(title), position }
+}
+
+// A category that counts toward a ranking.
+pub data Criterion { category: Category, weight: Weight }
+
+// What one table and its chart rank the entries by.
+pub type Subject = category(Category) | overall(List<Criterion>)
+
+const overall_title = "Overall"
+
+pub fn Subject.title(self) -> Text {
+  match self {
+    :category(category) => category.title
+    :overall(_) => overall_title
+  }
+}
+
+// A category is ranked as an overall of itself alone, so the two can't follow different rules.
+pub fn Subject.criteria(self) -> List<Criterion> {
+  claim if self is :category(category) { result == [Criterion { category, weight: 1 }] }
+  claim if self is :overall(criteria) { result == criteria }
+
+  match self {
+    :category(category) => [Criterion { category, weight: 1 }]
+    :overall(criteria) => criteria
+  }
 }
 
 pub fn chart_file(title: Str) -> Text { "{unicode.words(unicode.lower(title)).join("-")}.svg" }

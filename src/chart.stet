@@ -1,13 +1,12 @@
 // Draws one category's results as an SVG. Positions are in pixels unless they say otherwise.
 import markup
 import ./bar
-import ./blend { Blend, Part }
+import ./blend { Blend }
 import ./jam { Rating }
 import ./label
 import ./ranking { Rules }
 import ./resampling { Plan }
 import ./results { Ranked, Results, Unranked, absent, average_label }
-import ./tally { Tally }
 
 // Returns a fill, and a color for text on it. Orange and blue stay apart for color-blind readers.
 table paint(rating: Rating) -> (Str, Str) {
@@ -66,7 +65,7 @@ pub fn draw(shown: Results, rules: Rules, plan: Plan) -> Text {
   height = top + if note is none { 72 } else { 90 }
   svg: Html = """
     <svg xmlns="http://www.w3.org/2000/svg" width="{width}" height="{height}" viewBox="0 0 {width} {height}" font-family="Helvetica, Arial, sans-serif" font-size="14" fill="#1f2933">
-    <title>{shown.category.title} ratings</title>
+    <title>{shown.subject.title()} ratings</title>
     <rect width="{width}" height="{height}" fill="#ffffff"/>
     {heading(shown)}{column_heads(layout)}{rows}{footnotes(top, rules, plan, note)}</svg>
 
@@ -81,14 +80,14 @@ fn title_room(titles: [Text]) -> Int {
 }
 
 // The title's font is twice the usual size, and bold adds up to a fifth.
-fn heading_width(shown: Results) -> Int { label.unjoined_width(shown.category.title) * 12 / 5 }
+fn heading_width(shown: Results) -> Int { label.unjoined_width(shown.subject.title()) * 12 / 5 }
 
 fn heading(shown: Results) -> Html {
-  votes = shown.ranked.sum(row => row.tally.votes()) + shown.unranked.sum(row => row.tally.votes())
+  votes = shown.ranked.sum(row => row.blend.votes()) + shown.unranked.sum(row => row.blend.votes())
   entries = (shown.ranked.size + shown.unranked.size).with_noun("entry", "entries")
   mean = if shown.mean is some(overall) { " · overall mean {overall.rounded()}" } else { "" }
   """
-    <text x="{margin}" y="46" font-size="28" font-weight="bold">{shown.category.title}</text>
+    <text x="{margin}" y="46" font-size="28" font-weight="bold">{shown.subject.title()}</text>
     <text x="{margin}" y="68" fill="#5b6670">{entries} · {votes.with_noun("vote", "votes")}{mean}</text>
 
     """
@@ -141,7 +140,7 @@ fn row_at(layout: Layout, top: Int, index: Int, cells: Html) -> Html {
 fn ranked_cells(layout: Layout, row: Ranked) -> Html {
   """
     <text x="{title_left - 20 - layout.center()}" y="5" text-anchor="end" font-weight="bold">{row.place_label()}</text>
-    {title_cell(layout, row.title)}{rating_bar(row.tally)}{vote_cells(row.tally)}
+    {title_cell(layout, row.title)}{rating_bar(row.blend)}{vote_cells(row.blend)}
     <text x="{score_right}" y="5" text-anchor="end" font-weight="bold">{row.score.rounded().text()}</text>
     <text x="{plausible_right}" y="5" text-anchor="end">{row.plausible_label()}</text>
     {place_strip(layout, row)}
@@ -157,15 +156,15 @@ fn unranked_heading(layout: Layout, top: Int, rules: Rules) -> Html {
 }
 
 fn unranked_cells(layout: Layout, row: Unranked) -> Html {
-  drawn: Html = if row.tally.votes() > 0 {
-    rating_bar(row.tally)
+  drawn: Html = if row.blend.votes() > 0 {
+    rating_bar(row.blend)
   } else {
     "<text x='8' y='4' font-size='12' font-style='italic'>no votes</text>"
   }
 
   """
     <g fill="#5b6670"><text x="{title_left - 20 - layout.center()}" y="5" text-anchor="end">{absent}</text>
-    {title_cell(layout, row.title)}{drawn}{vote_cells(row.tally)}</g>
+    {title_cell(layout, row.title)}{drawn}{vote_cells(row.blend)}</g>
 
     """
 }
@@ -178,14 +177,14 @@ fn title_cell(layout: Layout, title: Str) -> Html {
     """
 }
 
-fn vote_cells(votes: Tally) -> Html {
+fn vote_cells(votes: Blend) -> Html {
   """
     <g text-anchor="end" fill="#5b6670"><text x="{votes_right}" y="5">{votes.votes()}</text><text x="{average_right}" y="5">{average_label(votes)}</text></g>
     """
 }
 
-fn rating_bar(votes: Tally) -> Html {
-  edges = bar.edges(Blend { parts: [Part { weight: 1, tally: votes }] })
+fn rating_bar(votes: Blend) -> Html {
+  edges = bar.edges(votes)
   var parts = List<Html>()
   for rating in jam.ratings {
     count = votes.count(rating)

@@ -2,12 +2,13 @@ import unicode
 import ./categories { Category }
 import ./chart_reader { read_chart }
 import ./resampling { PlaceRange }
-import ./samples { art }
+import ./samples { art, blend_of }
 import ./score { Fraction }
+import ./weighted { Mean, Term }
 
 fn ranked(title: Str, counts: [Size; 5], place: Int, plausible: PlaceRange) -> Ranked {
-  score = Fraction { numerator: 10, denominator: 3 }
-  Ranked { title, tally: Tally { counts }, score, place, is_tied: false, plausible }
+  score = Mean([Term { weight: 1, value: Fraction { numerator: 10, denominator: 3 } }])
+  Ranked { title, blend: blend_of([(1, counts)]), score, place, is_tied: false, plausible }
 }
 
 fn winner(title: Str) -> Ranked {
@@ -19,7 +20,7 @@ fn chart_of(
   take unranked: List<Unranked> = [],
   mean: Fraction? = none,
 ) -> Text {
-  shown = Results { category: art, mean, ranked, unranked }
+  shown = Results { subject: :category(art), mean, ranked, unranked }
   draw(shown, Rules { min_votes: 3, pull: 5 }, Plan { seed: 42, resamples: 1000 })
 }
 
@@ -78,8 +79,11 @@ test "a part that's too thin for its count is still drawn, with a tooltip" {
 }
 
 test "unranked entries are shown under their heading, with no place" {
-  thin = Unranked { title: "Thin", tally: Tally { counts: [0, 0, 0, 0, 2] } }
-  svg = chart_of([winner("Moth")], [thin, Unranked { title: "Unplayed", tally: Tally {} }])
+  thin = Unranked { title: "Thin", blend: blend_of([(1, [0, 0, 0, 0, 2])]) }
+  svg = chart_of(
+    [winner("Moth")],
+    [thin, Unranked { title: "Unplayed", blend: blend_of([(1, [0; 5])]) }],
+  )
   (above, rest) = svg.cut_text("Unranked, with fewer than 3 votes")
   below = rest else panic("there's no heading")
   expect above.contains("Moth") and below.contains("Thin") and below.contains("2 rated it 5")
@@ -174,7 +178,7 @@ test "by a browser's measure, a category's whole title is on its chart" {
   character = each(measured_heading_widths.keys())
   for count in [1, 20, 40] {
     category = Category(character.repeat(count), 0)
-    shown = Results { category, mean: none, ranked: [], unranked: [] }
+    shown = Results { subject: :category(category), mean: none, ranked: [], unranked: [] }
     drawn = read_chart(draw(shown, Rules { min_votes: 3, pull: 5 }, Plan { seed: 1, resamples: 1 }))
     expect drawn.heading[0] == category.title
     expect F64(margin) + F64(count) * measured_heading_widths[character] < drawn.width

@@ -4,7 +4,7 @@
 import cli
 import io
 import system
-import ./categories { Category, chart_file }
+import ./categories { Subject, chart_file }
 import ./chart
 import ./input
 import ./ranking { Rules }
@@ -45,19 +45,19 @@ fn save_charts(options: Options, all_results: [Results], rules: Rules, plan: Pla
   _lock = io.lock("{folder}/")  // Two runs at once mustn't leave a mix of their charts.
 
   for shown in all_results {
-    path = chart_path(folder, shown.category)
+    path = chart_path(folder, shown.subject)
     if io.is_same_file(path, options.ballots.path())
         or io.is_same_file(path, options.entries.path()) {
-      fail Failure.bad_input("{chart_file(shown.category.title)} would overwrite an input")
+      fail Failure.bad_input("{chart_file(shown.subject.title())} would overwrite an input")
     }
   }
 
   for shown in all_results {
-    io.save(chart_path(folder, shown.category), chart.draw(shown, rules, plan))
+    io.save(chart_path(folder, shown.subject), chart.draw(shown, rules, plan))
   }
 }
 
-fn chart_path(folder: Path, category: Category) -> Path { "{folder}/{chart_file(category.title)}" }
+fn chart_path(folder: Path, subject: Subject) -> Path { "{folder}/{chart_file(subject.title())}" }
 
 fn run(options: Options) {
   // What's screened is what was read, and what's ranked is what passed, by the options given.
@@ -68,7 +68,7 @@ fn run(options: Options) {
       }
   }
 
-  claim before results.of_category(counted, listed, _, chosen_rules, chosen_plan) {
+  claim before results.of(counted, listed, _, chosen_rules, chosen_plan) {
     chosen_rules == Rules { min_votes: options.min_votes, pull: options.pull }
       and chosen_plan == Plan { seed: options.seed, resamples: options.resamples }
       and any screening.screen(_, teams) returned passed {
@@ -95,7 +95,7 @@ fn run(options: Options) {
   rules = Rules { min_votes: options.min_votes, pull: options.pull }
   plan = Plan { seed: options.seed, resamples: options.resamples }
   all_results = asked.map(category => {
-    results.of_category(screened.counted, entries, category, rules, plan)
+    results.of(screened.counted, entries, :category(category), rules, plan)
   })
 
   save_charts(options, all_results, rules, plan) catch io.Error(e) {

@@ -370,7 +370,7 @@ test "damaged ballots are refused or ranked, with no panic or hang" (position: u
     counted = screening.screen(ballots, entries).counted
     rules = Rules { min_votes: 1, pull: 5 }
     plan = Plan { seed: 1, resamples: 3 }
-    report.standings(results.of_category(counted, entries, fun, rules, plan)).size
+    report.standings(results.of(counted, entries, :category(fun), rules, plan)).size
   })
 }
 
@@ -378,7 +378,7 @@ test "damaged entries are refused or drawn, with no panic" (position: u16, new_b
   entries = input.read_entries(damage(entries_csv, position, new_byte)) catch _ { return }
   rules = Rules { min_votes: 1, pull: 5 }
   plan = Plan { seed: 1, resamples: 3 }
-  svg = chart.draw(results.of_category([], entries, fun, rules, plan), rules, plan)
+  svg = chart.draw(results.of([], entries, :category(fun), rules, plan), rules, plan)
   expect svg.count(">no votes<") == entries.size
 }
 

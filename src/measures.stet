@@ -1,15 +1,17 @@
-// Works out each entry's tally, rank and range in one category, from the ballots that count.
-import ./categories { Category }
+// Works out each entry's votes, rank and range by some weighted categories, from the ballots that
+// count.
+import ./blend { Blend, Part }
+import ./categories { Category, Criterion }
 import ./jam { Ballot }
-import ./ranking { Rank, Rules, ranked_count }
+import ./ranking { Poll, Rank, Rules, ranked_count }
 import ./resampling { PlaceRange, Plan, plausible_places }
-import ./score { Fraction, Pull }
+import ./score { Fraction, Positive, Pull }
 import ./tally { Tally, cast_for, stars_in, votes_in }
+import ./weighted { Mean }
 
-// The lists are in the order of the jam's entries.
 pub data Measures {
-  mean: Fraction?,
-  tallies: List<Tally>,
+  means: List<Fraction?>,  // One for each criterion. The other lists have one for each entry.
+  blends: List<Blend>,
   ranks: List<Rank?>,
   ranges: List<PlaceRange?>,
 }
@@ -35,25 +37,65 @@ pub spec fn is_score_of(
     and score.denominator == (votes_in(own, category) + pull) * votes
 }
 
+// It's the mean of the entry's scores in just these categories, each with its own weight.
+pub spec fn is_weighted_score_of(
+  score: Mean,
+  counted: [Ballot],
+  criteria: [Criterion],
+  entry: Int,
+  pull: Pull,
+) -> Bool {
+  score.terms.size == criteria.size and every at, criterion in criteria {
+    score.terms[at].weight == criterion.weight
+      and is_score_of(score.terms[at].value, counted, criterion.category, entry, pull)
+  }
+}
+
+pub spec fn is_blend_of(
+  votes: Blend,
+  counted: [Ballot],
+  criteria: [Criterion],
+  entry: Int,
+) -> Bool {
+  votes.parts.size == criteria.size and every at, criterion in criteria {
+    votes.parts[at].weight == criterion.weight
+      and votes.parts[at].tally.is_of(counted, criterion.category, entry)
+  }
+}
+
+pub spec fn has_minimum(
+  counted: [Ballot],
+  criteria: [Criterion],
+  entry: Int,
+  min_votes: Positive,
+) -> Bool {
+  every criterion in criteria {
+    votes_in(cast_for(counted, entry), criterion.category) >= min_votes
+  }
+}
+
 pub fn measure(
   counted: [Ballot],
   entry_count: Size,
-  category: Category,
+  criteria: [Criterion],
   rules: Rules,
   plan: Plan,
 ) -> Measures {
-  claim result.tallies.size == entry_count
+  claim result.blends.size == entry_count
     and result.ranks.size == entry_count
     and result.ranges.size == entry_count
-  claim is_mean_of(result.mean, counted, category)
-  claim every entry, own in result.tallies { own.is_of(counted, category, entry) }
+  claim result.means.size == criteria.size and every at, criterion in criteria {
+    is_mean_of(result.means[at], counted, criterion.category)
+  }
+
+  claim every entry, own in result.blends { is_blend_of(own, counted, criteria, entry) }
   claim every entry, rank in result.ranks {
-    (rank is none) == (votes_in(cast_for(counted, entry), category) < rules.min_votes)
+    (rank is not none) == has_minimum(counted, criteria, entry, rules.min_votes)
   }
 
   claim every entry, rank in result.ranks {
     if rank is some(mine) {
-      is_score_of(mine.score, counted, category, entry, rules.pull)
+      is_weighted_score_of(mine.score, counted, criteria, entry, rules.pull)
         and mine.place
           == 1 + result.ranks.count(
             other => other is some(theirs) and theirs.score.is_above(mine.score)
@@ -61,7 +103,7 @@ pub fn measure(
     }
   }
 
-  claim result.ranges == plausible_places(counted, category, result.ranks, rules.pull, plan)
+  claim result.ranges == plausible_places(counted, criteria, result.ranks, rules.pull, plan)
   claim every entry, rank in result.ranks {
     if rank is some(mine) {
       result.ranges[entry] is some(range)
@@ -69,10 +111,25 @@ pub fn measure(
     }
   }
 
-  tallies = tally.tallies(counted, category, entry_count)
-  totals = tallies.map(each => each.totals())
-  proof tally.totals_match_ballots(counted, category, tallies, totals)
-  ranks = ranking.ranks(totals, rules)
-  ranges = plausible_places(counted, category, ranks, rules.pull, plan)
-  Measures { mean: ranking.overall(totals).average(), tallies, ranks, ranges }
+  tallies = criteria.map(criterion => tally.tallies(counted, criterion.category, entry_count))
+  polls = List.filled_by(criteria.size, at => {
+    Poll { weight: criteria[at].weight, totals: tallies[at].map(each => each.totals()) }
+  })
+
+  ranks = ranking.ranks(polls, entry_count, rules)
+  ranges = plausible_places(counted, criteria, ranks, rules.pull, plan)
+  Measures {
+    means: polls.map(poll => ranking.overall(poll.totals).average()),
+    blends: List.filled_by(entry_count, entry => blend_of(criteria, tallies, entry)),
+    ranks,
+    ranges,
+  }
+}
+
+fn blend_of(criteria: [Criterion], tallies: [List<Tally>], entry: Size) -> Blend {
+  parts = List.filled_by(criteria.size, at => {
+    Part { weight: criteria[at].weight, tally: tallies[at][entry] }
+  })
+
+  Blend { parts }
 }

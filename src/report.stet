@@ -33,20 +33,20 @@ pub fn standings(shown: Results) -> Text {
     rows.push([
       row.place_label(),
       row.title,
-      "{row.tally.votes()}",
-      average_label(row.tally),
+      "{row.blend.votes()}",
+      average_label(row.blend),
       "{row.score.rounded()}",
       row.plausible_label(),
     ])
   }
 
   for row in shown.unranked {
-    rows.push([absent, row.title, "{row.tally.votes()}", average_label(row.tally), absent, absent])
+    rows.push([absent, row.title, "{row.blend.votes()}", average_label(row.blend), absent, absent])
   }
 
   note = if shown.mean is some(mean) { "overall mean {mean.rounded()}" } else { "no votes" }
   footnote = if shown.few_votes_note() is some(line) { "{line}\n" } else { "" }
-  "{shown.category.title} ({note})\n"
+  "{shown.subject.title()} ({note})\n"
     + unicode.format_table(rows, [:right, :left, :right, :right, :right, :right])
     + footnote
 }

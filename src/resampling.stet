@@ -3,10 +3,10 @@
 // all of their ratings, so a harsh or generous one still weighs on everything that they played.
 import parallel
 import random
-import ./categories { Category }
+import ./categories { Criterion }
 import ./jam { Ballot, Rating }
 import ./names { Person }
-import ./ranking { Rank, ranked_count }
+import ./ranking { Poll, Rank, ranked_count }
 import ./score { Pull, Totals }
 
 pub type Resamples = Int where 1 <= it <= 100_000
@@ -18,7 +18,11 @@ pub data PlaceRange { best: Int, worst: Int }
 // How much of the resamples a range covers, with the rest split evenly between its ends.
 pub const coverage_percent = 90
 
-data Vote { entry: Size, rating: Rating }
+data Vote {
+  entry: Size,
+  criterion: u8,  // A position in the list of criteria.
+  rating: Rating,
+}
 
 // Each entry's place in one resample, or none if it's unranked.
 type Outcome = List<Int?>
@@ -26,7 +30,7 @@ type Outcome = List<Int?>
 // Returns a range for each entry that has a rank.
 pub fn plausible_places(
   counted: [Ballot],
-  category: Category,
+  criteria: [Criterion],
   ranks: [Rank?],
   pull: Pull,
   plan: Plan,
@@ -50,13 +54,13 @@ pub fn plausible_places(
   claim every entry, rank in ranks {
     if rank is some(actual) {
       result[entry] == middle_range(
-        places_of(resample(counted, category, ranks, pull, plan), entry),
+        places_of(resample(counted, criteria, ranks, pull, plan), entry),
         actual.place,
       )
     }
   }
 
-  outcomes = resample(counted, category, ranks, pull, plan)
+  outcomes = resample(counted, criteria, ranks, pull, plan)
   List.filled_by(ranks.size, entry => {
     ranks[entry].map(actual => middle_range(places_of(outcomes, entry), actual.place))
   })
@@ -84,7 +88,7 @@ spec fn has_same_rivals(places: Outcome, ranks: [Rank?]) -> Bool {
 
 fn resample(
   counted: [Ballot],
-  category: Category,
+  criteria: [Criterion],
   ranks: [Rank?],
   pull: Pull,
   plan: Plan,
@@ -92,42 +96,57 @@ fn resample(
   claim result.size == plan.resamples
   claim every places in result { has_same_rivals(places, ranks) }
 
-  voters = votes_by_voter(counted, category)
+  voters = votes_by_voter(counted, criteria)
   parallel.filled_by(plan.resamples, index => {
     var rng = random.stream(plan.seed, index)
-    rerank(resampled_totals(voters, ranks.size, edit rng), ranks, pull)
+    rerank(resampled_polls(voters, criteria, ranks.size, edit rng), ranks, pull)
   })
 }
 
-fn rerank(totals: [Totals], ranks: [Rank?], pull: Pull) -> Outcome {
+fn rerank(polls: [Poll], ranks: [Rank?], pull: Pull) -> Outcome {
   claim has_same_rivals(result, ranks)
 
-  ranking.ranks_of(totals, ranks.map(rank => rank is not none), pull).map(rank => rank?.place)
+  ranking.places_of(polls, ranks.map(rank => rank is not none), pull)
 }
 
 // Lists the voters by name, so that the order of the file's rows can't change what a seed draws.
-// Someone who always skipped this question isn't one of its voters.
-fn votes_by_voter(counted: [Ballot], category: Category) -> List<List<Vote>> {
+// Someone who always skipped these questions isn't one of their voters.
+fn votes_by_voter(counted: [Ballot], criteria: [Criterion]) -> List<List<Vote>> {
   var by_name = Map<Person, List<Vote>>()
   for ballot in counted {
-    rating = ballot.rating(category) else continue
-    by_name.get_or_insert(ballot.voter, []).push(Vote { entry: ballot.entry, rating })
+    for at, criterion in criteria {
+      rating = ballot.rating(criterion.category) else continue
+      vote = Vote { entry: ballot.entry, criterion: u8(at), rating }
+      by_name.get_or_insert(ballot.voter, []).push(vote)
+    }
   }
 
   by_name.keys().sorted().map(name => by_name[name])
 }
 
-fn resampled_totals(voters: [List<Vote>], entry_count: Size, edit rng: random.Rng) -> List<Totals> {
-  var totals = List.filled(entry_count, Totals {})
-  for _ in 0..voters.size {
-    for vote in voters[rng.below(voters.size)] {
-      edit own = totals[vote.entry]
-      own.votes += 1
-      own.stars += vote.rating
+fn resampled_polls(
+  voters: [List<Vote>],
+  criteria: [Criterion],
+  entry_count: Size,
+  edit rng: random.Rng,
+) -> List<Poll> {
+  var polls = criteria.map(criterion => {
+    Poll { weight: criterion.weight, totals: List.filled(entry_count, Totals {}) }
+  })
+
+  // Counting the draws first lets the votes be read once and in order, which is much quicker.
+  var draws = List.filled(voters.size, 0)
+  for _ in 0..voters.size { draws[rng.below(voters.size)] += 1 }
+  for voter, times in draws {
+    if times == 0 { continue }
+    for vote in voters[voter] {
+      edit own = polls[vote.criterion].totals[vote.entry]
+      own.votes += times
+      own.stars += times * vote.rating
     }
   }
 
-  totals
+  polls
 }
 
 // Leaves out the luckiest and unluckiest places, but never the one that really happened.

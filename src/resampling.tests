@@ -20,9 +20,11 @@ fn ranges_of(
   resamples: Resamples = 400,
 ) -> List<(Int, Int)> {
   totals = tally.tallies(ballots, fun, entry_count).map(counts => counts.totals())
-  ranks = ranking.ranks(totals, Rules { min_votes: 3, pull: 5 })
-  plausible_places(ballots, fun, ranks, 5, Plan { seed, resamples })
-    .filter_map(found => found.map(range => (range.best, range.worst)))
+  ranks = ranking.ranks([Poll { weight: 1, totals }], entry_count, Rules { min_votes: 3, pull: 5 })
+  plausible_places(ballots, [Criterion { category: fun, weight: 1 }], ranks, 5, Plan {
+    seed,
+    resamples,
+  }).filter_map(found => found.map(range => (range.best, range.worst)))
 }
 
 // Twelve voters give ten entries ratings with no pattern, so the places are close.

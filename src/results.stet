@@ -1,30 +1,31 @@
-// Puts together one category's results, in the order that they're shown.
+// Puts together the results of one category or of the overall, in the order that they're shown.
 import unicode
-import ./categories { Category }
+import ./blend { Blend }
+import ./categories { Subject }
 import ./jam { Ballot, Entry }
-import ./measures { Measures, is_mean_of, is_score_of, measure }
+import ./measures { Measures, has_minimum, is_blend_of, is_mean_of, is_weighted_score_of, measure }
 import ./ranking { Rank, Rules }
 import ./resampling { PlaceRange, Plan }
 import ./score { Fraction }
-import ./tally { Tally, cast_for, votes_in }
+import ./weighted { Mean }
 
 pub data Results {
-  category: Category,
-  mean: Fraction?,           // This is none if nobody answered the question.
+  subject: Subject,
+  mean: Fraction?,           // This is none for the overall, or if nobody answered the question.
   ranked: List<Ranked>,      // Best first, and by title within a tie.
   unranked: List<Unranked>,  // By title, so that their order doesn't suggest a ranking.
 }
 
 pub data Ranked {
   title: Text,
-  tally: Tally,
-  score: Fraction,
+  blend: Blend,
+  score: Mean,
   place: Int,
   is_tied: Bool,
   plausible: PlaceRange,
 }
 
-pub data Unranked { title: Text, tally: Tally }
+pub data Unranked { title: Text, blend: Blend }
 
 // Its place follows from the scores, it's marked as tied just if another row has that place, and
 // its range holds that place and only places that exist.
@@ -39,14 +40,18 @@ pub spec fn titles_of(ranked: [Ranked], unranked: [Unranked]) -> [Text] {
 }
 
 // `counted` holds the ballots that passed screening.
-pub fn of_category(
+pub fn of(
   counted: [Ballot],
   entries: [Entry],
-  category: Category,
+  subject: Subject,
   rules: Rules,
   plan: Plan,
 ) -> Results {
-  claim result.category == category and is_mean_of(result.mean, counted, category)
+  claim result.subject == subject
+  claim match subject {
+    :category(category) => is_mean_of(result.mean, counted, category)
+    :overall(_) => result.mean is none
+  }
 
   // Every entry is shown exactly once.
   claim is_permutation(titles_of(result.ranked, result.unranked), entries.map(entry => entry.title))
@@ -55,18 +60,19 @@ pub fn of_category(
   claim every row in result.ranked {
     any at, entry in entries {
       row.title == entry.title
-        and row.tally.is_of(counted, category, at)
-        and votes_in(cast_for(counted, at), category) >= rules.min_votes
-        and is_score_of(row.score, counted, category, at, rules.pull)
-        and measure(counted, entries.size, category, rules, plan).ranges[at] == row.plausible
+        and is_blend_of(row.blend, counted, subject.criteria(), at)
+        and has_minimum(counted, subject.criteria(), at, rules.min_votes)
+        and is_weighted_score_of(row.score, counted, subject.criteria(), at, rules.pull)
+        and measure(counted, entries.size, subject.criteria(), rules, plan).ranges[at]
+          == row.plausible
     }
   }
 
   claim every row in result.unranked {
     any at, entry in entries {
       row.title == entry.title
-        and row.tally.is_of(counted, category, at)
-        and votes_in(cast_for(counted, at), category) < rules.min_votes
+        and is_blend_of(row.blend, counted, subject.criteria(), at)
+        and not has_minimum(counted, subject.criteria(), at, rules.min_votes)
     }
   }
 
@@ -80,7 +86,7 @@ pub fn of_category(
     places_follow_scores(result.ranked)
   }
 
-  found = measure(counted, entries.size, category, rules, plan)
+  found = measure(counted, entries.size, subject.criteria(), rules, plan)
   (ranked, unranked) = rows(entries, found)
   spec unsorted = ranked
   sorted = by_place(ranked)
@@ -88,14 +94,15 @@ pub fn of_category(
     same_counts(unsorted, found.ranks, row)
   }
 
-  Results { category, mean: found.mean, ranked: sorted, unranked: by_title(unranked) }
+  mean = if subject is :category(_) { found.means[0] } else { none }
+  Results { subject, mean, ranked: sorted, unranked: by_title(unranked) }
 }
 
 spec fn Ranked.rank(self) -> Rank { Rank { score: @score, place: @place } }
 
 fn rows(entries: [Entry], found: Measures) -> (List<Ranked>, List<Unranked>) {
   proved require found.ranks.size == entries.size
-    and found.tallies.size == entries.size
+    and found.blends.size == entries.size
     and found.ranges.size == entries.size
 
   claim is_permutation(titles_of(result.0, result.1), entries.map(entry => entry.title))
@@ -103,7 +110,7 @@ fn rows(entries: [Entry], found: Measures) -> (List<Ranked>, List<Unranked>) {
   claim every row in result.0 {
     any at, entry in entries {
       row.title == entry.title
-        and row.tally == found.tallies[at]
+        and row.blend == found.blends[at]
         and found.ranks[at] == row.rank()
         and found.ranges[at] == row.plausible
     }
@@ -115,7 +122,7 @@ fn rows(entries: [Entry], found: Measures) -> (List<Ranked>, List<Unranked>) {
 
   claim every row in result.1 {
     any at, entry in entries {
-      row.title == entry.title and row.tally == found.tallies[at] and found.ranks[at] is none
+      row.title == entry.title and row.blend == found.blends[at] and found.ranks[at] is none
     }
   }
 
@@ -127,14 +134,14 @@ fn rows(entries: [Entry], found: Measures) -> (List<Ranked>, List<Unranked>) {
     if found.ranks[at] is some(rank) {
       ranked.push(Ranked {
         title: entry.title,
-        tally: found.tallies[at],
+        blend: found.blends[at],
         score: rank.score,
         place: rank.place,
         is_tied: holders[rank.place] > 1,
         plausible: found.ranges[at] else panic("a ranked entry has a range"),
       })
     } else {
-      unranked.push(Unranked { title: entry.title, tally: found.tallies[at] })
+      unranked.push(Unranked { title: entry.title, blend: found.blends[at] })
     }
   }
 
@@ -179,10 +186,10 @@ pub fn Ranked.place_label(self) -> Text {
 // Resampling can only reuse opinions that were given, so a range from fewer votes is marked.
 const enough_votes = 10
 
-fn Ranked.has_few_votes(self) -> Bool { @tally.votes() < enough_votes }
+fn Ranked.has_few_votes(self) -> Bool { @blend.votes() < enough_votes }
 
 pub fn Ranked.plausible_label(self) -> Text {
-  claim result.ends_with("*") == (@tally.counts.sum() < 10)
+  claim result.ends_with("*") == @blend.parts.any(part => part.tally.counts.sum() < 10)
 
   PlaceRange { best, worst } = @plausible
   range = if best == worst { "{best}" } else { "{best}–{worst}" }
@@ -191,7 +198,8 @@ pub fn Ranked.plausible_label(self) -> Text {
 
 // Explains the mark, if any range has one.
 pub fn Results.few_votes_note(self) -> Text? {
-  claim (result is not none) == @ranked.any(row => row.tally.counts.sum() < 10)
+  claim (result is not none)
+    == @ranked.any(row => row.blend.parts.any(part => part.tally.counts.sum() < 10))
 
   if not @ranked.any(row => row.has_few_votes()) { return none }
   "* Fewer than {enough_votes} votes, so this range may be too narrow."
@@ -200,8 +208,8 @@ pub fn Results.few_votes_note(self) -> Text? {
 // What's shown for a number that an entry doesn't have.
 pub const absent = "–"
 
-pub fn average_label(votes: Tally) -> Text {
-  if votes.totals().average() is some(average) { "{average.rounded()}" } else { absent }
+pub fn average_label(votes: Blend) -> Text {
+  if votes.average() is some(average) { "{average.rounded()}" } else { absent }
 }
 
 // Counting among the rows is counting among the ranks that they were made from.

@@ -115,6 +115,12 @@ pub fn places<R: Ratio>(scores: [R?]) -> List<Int?> {
     }
   }
 
+  claim every at, found in result {
+    if found is some(place) { 1 <= place <= scores.count(score => score is not none) }
+  } by {
+    if scores[at] is some(mine) { is_not_its_own_rival(scores, at, mine) }
+  }
+
   best_first = sorted_best_first(scores.filter_map(score => score))
   prove every score in scores {
     if score is some(mine) {
@@ -157,4 +163,10 @@ proof fn gaps_are_no_rivals<R: Ratio>(scores: [R?], mine: R) {
     == scores.count(other => other is some(theirs) and theirs.is_above(mine))
 
   if scores.size > 0 { gaps_are_no_rivals(scores[..scores.size - 1], mine) }
+}
+
+proof fn is_not_its_own_rival<R: Ratio>(scores: [R?], at: Int, mine: R) {
+  require 0 <= at < scores.size, scores[at] is some(own) and identical(own, mine)
+  claim scores.count(other => other is some(theirs) and theirs.is_above(mine))
+    < scores.count(score => score is not none)
 }
