@@ -24,6 +24,8 @@ pub fn Category.new(title: Str, position: Position) -> Category {
 // A category that counts toward a ranking.
 pub data Criterion { category: Category, weight: Weight }
 
+pub fn Criterion.label(self) -> Text { "{@weight} × {@category.title}" }
+
 // What one table and its chart rank the entries by.
 pub type Subject = category(Category) | overall(List<Criterion>)
 

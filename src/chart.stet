@@ -1,4 +1,4 @@
-// Draws one category's results as an SVG. Positions are in pixels unless they say otherwise.
+// Draws one table's results as an SVG. Positions are in pixels unless they say otherwise.
 import markup
 import ./bar
 import ./blend { Blend }
@@ -23,7 +23,7 @@ const min_title_room = 120
 const max_title_room = 400
 const half_bar = bar.reach / 100
 const strip_width = 150
-const first_row_top = 144
+const line_height = 18
 const row_height = 28
 
 // These are measured from the bars' center line, to the right end of each column.
@@ -35,16 +35,24 @@ const strip_left = plausible_right + 14
 const right_edge = strip_left + strip_width + margin
 
 // Each row is drawn with its origin on the center line, so only the titles move the other columns.
-data Layout { title_room: Int, ranked_count: Size }
+data Layout { title_room: Int, ranked_count: Size, first_row_top: Int = 144, is_overall: Bool }
 
 fn Layout.center(self) -> Int { title_left + @title_room + 12 + half_bar }
 fn Layout.width(self) -> Int { @center() + right_edge }
 
 pub fn draw(shown: Results, rules: Rules, plan: Plan) -> Text {
   titles = shown.ranked.map(row => row.title) + shown.unranked.map(row => row.title)
-  layout = Layout { title_room: title_room(titles), ranked_count: shown.ranked.size }
+  var layout = Layout {
+    title_room: title_room(titles),
+    ranked_count: shown.ranked.size,
+    is_overall: shown.subject is :overall(_),
+  }
 
-  var rows = List<Html>(), top = first_row_top
+  title = shown.subject.title()
+  subtitle = subtitle_lines(shown, layout.width() - 2 * margin)
+  layout.first_row_top += (subtitle.size - 1) * line_height
+
+  var rows = List<Html>(), top = layout.first_row_top
   for index, row in shown.ranked {
     rows.push(row_at(layout, top, index, ranked_cells(layout, row)))
     top += row_height
@@ -60,14 +68,15 @@ pub fn draw(shown: Results, rules: Rules, plan: Plan) -> Text {
     top += row_height
   }
 
-  width = max(layout.width(), heading_width(shown) + 2 * margin)
-  note = shown.few_votes_note()
-  height = top + if note is none { 72 } else { 90 }
+  width = max(layout.width(), heading_width(title, subtitle) + 2 * margin)
+  notes = explanations(layout, rules, plan)
+  mark_note = shown.few_votes_note()
+  height = top + 36 + (notes.size + Int(mark_note is not none)) * line_height
   svg: Html = """
     <svg xmlns="http://www.w3.org/2000/svg" width="{width}" height="{height}" viewBox="0 0 {width} {height}" font-family="Helvetica, Arial, sans-serif" font-size="14" fill="#1f2933">
-    <title>{shown.subject.title()} ratings</title>
+    <title>{title} ratings</title>
     <rect width="{width}" height="{height}" fill="#ffffff"/>
-    {heading(shown)}{column_heads(layout)}{rows}{footnotes(top, rules, plan, note)}</svg>
+    {heading(title, subtitle)}{column_heads(layout)}{rows}{footnotes(top, notes, mark_note)}</svg>
 
     """
   svg.xml()
@@ -79,17 +88,47 @@ fn title_room(titles: [Text]) -> Int {
   min(room, max_title_room)
 }
 
-// The title's font is twice the usual size, and bold adds up to a fifth.
-fn heading_width(shown: Results) -> Int { label.unjoined_width(shown.subject.title()) * 12 / 5 }
-
-fn heading(shown: Results) -> Html {
+// Only the overall's weights can take more than one line. None of them is split between two.
+fn subtitle_lines(shown: Results, room: Int) -> List<Text> {
   votes = shown.ranked.sum(row => row.blend.votes()) + shown.unranked.sum(row => row.blend.votes())
   entries = (shown.ranked.size + shown.unranked.size).with_noun("entry", "entries")
   mean = if shown.mean is some(overall) { " · overall mean {overall.rounded()}" } else { "" }
-  """
-    <text x="{margin}" y="46" font-size="28" font-weight="bold">{shown.subject.title()}</text>
-    <text x="{margin}" y="68" fill="#5b6670">{entries} · {votes.with_noun("vote", "votes")}{mean}</text>
+  var lines: List<Text> = ["{entries} · {votes.with_noun("vote", "votes")}{mean}"]
 
+  :overall(criteria) = shown.subject else return lines
+  lines[0].add(" ·")
+  for at, criterion in criteria {
+    item = if at + 1 < criteria.size { "{criterion.label()}," } else { criterion.label() }
+    longer = "{lines[lines.size - 1]} {item}"
+    if label.unjoined_width(longer) <= room {
+      lines[lines.size - 1] = longer
+    } else {
+      lines.push(item)
+    }
+  }
+
+  lines
+}
+
+fn heading_width(title: Str, subtitle: [Text]) -> Int {
+  // The title's font is twice the usual size, and bold adds up to a fifth.
+  var widest = label.unjoined_width(title) * 12 / 5
+  for line in subtitle { widest = max(widest, label.unjoined_width(line)) }
+  widest
+}
+
+fn heading(title: Str, subtitle: [Text]) -> Html {
+  var lines = List<Html>()
+  for at, line in subtitle {
+    lines.push("""
+      <text x="{margin}" y="{68 + at * line_height}" fill="#5b6670">{line}</text>
+
+      """)
+  }
+
+  """
+    <text x="{margin}" y="46" font-size="28" font-weight="bold">{title}</text>
+    {lines}
     """
 }
 
@@ -111,7 +150,7 @@ fn column_heads(layout: Layout) -> Html {
 
   left = -layout.center()
   """
-    <g transform="translate({layout.center()} {first_row_top - 10})" font-size="12" fill="#5b6670">
+    <g transform="translate({layout.center()} {layout.first_row_top - 10})" font-size="12" fill="#5b6670">
     <text x="{left + margin}">Place</text><text x="{left + title_left}">Entry</text>
     <text x="-98" y="-31" text-anchor="end">← low ratings</text><text x="98" y="-31">high ratings →</text>
     <g text-anchor="middle">{key}</g>
@@ -140,7 +179,7 @@ fn row_at(layout: Layout, top: Int, index: Int, cells: Html) -> Html {
 fn ranked_cells(layout: Layout, row: Ranked) -> Html {
   """
     <text x="{title_left - 20 - layout.center()}" y="5" text-anchor="end" font-weight="bold">{row.place_label()}</text>
-    {title_cell(layout, row.title)}{rating_bar(row.blend)}{vote_cells(row.blend)}
+    {title_cell(layout, row.title)}{rating_bar(layout, row.blend)}{vote_cells(row.blend)}
     <text x="{score_right}" y="5" text-anchor="end" font-weight="bold">{row.score.rounded().text()}</text>
     <text x="{plausible_right}" y="5" text-anchor="end">{row.plausible_label()}</text>
     {place_strip(layout, row)}
@@ -157,9 +196,10 @@ fn unranked_heading(layout: Layout, top: Int, rules: Rules) -> Html {
 
 fn unranked_cells(layout: Layout, row: Unranked) -> Html {
   drawn: Html = if row.blend.votes() > 0 {
-    rating_bar(row.blend)
+    rating_bar(layout, row.blend)
   } else {
-    "<text x='8' y='4' font-size='12' font-style='italic'>no votes</text>"
+    reason = if layout.is_overall { "no votes in a category" } else { "no votes" }
+    "<text x='8' y='4' font-size='12' font-style='italic'>{reason}</text>"
   }
 
   """
@@ -183,7 +223,7 @@ fn vote_cells(votes: Blend) -> Html {
     """
 }
 
-fn rating_bar(votes: Blend) -> Html {
+fn rating_bar(layout: Layout, votes: Blend) -> Html {
   edges = bar.edges(votes)
   var parts = List<Html>()
   for rating in jam.ratings {
@@ -193,11 +233,12 @@ fn rating_bar(votes: Blend) -> Html {
     (fill, ink) = paint(rating)
     left = edges[rating - 1]
     width = edges[rating] - left
+    amount = if layout.is_overall { "{votes.share(rating).percent()}%" } else { "{count}" }
     parts.push("""
-      <rect x="{pixels(left)}" y="-10" width="{pixels(width)}" height="20" fill="{fill}"><title>{count} rated it {rating}</title></rect>
+      <rect x="{pixels(left)}" y="-10" width="{pixels(width)}" height="20" fill="{fill}"><title>{amount} rated it {rating}</title></rect>
 
       """)
-    if width >= 100 * (label.width("{count}") + 2) {
+    if not layout.is_overall and width >= 100 * (label.width("{count}") + 2) {
       parts.push("<text x='{pixels(left + width / 2)}' y='4' fill='{ink}'>{count}</text>\n")
     }
   }
@@ -222,18 +263,36 @@ fn Layout.place_x(self, place: Int) -> Int {
   100 * strip_left + offset
 }
 
-fn footnotes(top: Int, rules: Rules, plan: Plan, note: Text?) -> Html {
-  last_line: Html = if note is some(line) {
-    "<text x='{margin}' y='{top + 66}'>{line}</text>\n"
+fn explanations(layout: Layout, rules: Rules, plan: Plan) -> List<Html> {
+  added = rules.pull.with_noun("vote", "votes")
+  var notes: List<Html> = if layout.is_overall {
+    [
+      "Bars show the weighted mean of each rating's shares of an entry's votes in these categories. Votes is the fewest that it has in any of them.",
+      "Score is the weighted mean of its scores, each of them its average after adding {added} at that category's mean. An = marks an exact tie.",
+    ]
   } else {
-    ""
+    [
+      "Bars show shares of an entry's votes, labeled with counts. The score is its average after adding {added} at the overall mean. An = marks an exact tie.",
+    ]
   }
 
+  notes.push(
+    "Plausible places cover the middle {resampling.coverage_percent}% of {plan.resamples.with_noun("resample", "resamples")} of the voters (seed {plan.seed}). The dot is the actual place."
+  )
+  notes
+}
+
+fn footnotes(top: Int, notes: [Html], mark_note: Text?) -> Html {
+  var lines = List<Html>(), y = top + 30
+  for note in notes {
+    lines.push("<text x=\"{margin}\" y=\"{y}\">{note}</text>\n")
+    y += line_height
+  }
+
+  if mark_note is some(note) { lines.push("<text x='{margin}' y='{y}'>{note}</text>\n") }
   """
     <g font-size="12" fill="#5b6670">
-    <text x="{margin}" y="{top + 30}">Bars show shares of an entry's votes, labeled with counts. The score is its average after adding {rules.pull.with_noun("vote", "votes")} at the overall mean. An = marks an exact tie.</text>
-    <text x="{margin}" y="{top + 48}">Plausible places cover the middle {resampling.coverage_percent}% of {plan.resamples.with_noun("resample", "resamples")} of the voters (seed {plan.seed}). The dot is the actual place.</text>
-    {last_line}</g>
+    {lines}</g>
 
     """
 }

@@ -1,8 +1,8 @@
 import unicode
-import ./categories { Category }
+import ./categories { Category, Criterion }
 import ./chart_reader { read_chart }
 import ./resampling { PlaceRange }
-import ./samples { art, blend_of }
+import ./samples { art, blend_of, fun }
 import ./score { Fraction }
 import ./weighted { Mean, Term }
 
@@ -186,3 +186,57 @@ test "by a browser's measure, a category's whole title is on its chart" {
 }
 
 expect chart_of([]).contains("0 entries · 0 votes")
+
+fn overall_chart(
+  take criteria: List<Criterion>,
+  take ranked: List<Ranked>,
+  take unranked: List<Unranked> = [],
+) -> Text {
+  shown = Results { subject: :overall(criteria), mean: none, ranked, unranked }
+  draw(shown, Rules { min_votes: 3, pull: 5 }, Plan { seed: 42, resamples: 1000 })
+}
+
+test "the overall chart shows weights and percentages, and no counts" {
+  mixed = Ranked {
+    ..winner("Moth"),
+    blend: blend_of([(2, [0, 0, 0, 0, 3]), (1, [50, 0, 0, 0, 0])]),
+  }
+
+  mute = Unranked { title: "Mute", blend: blend_of([(2, [0, 0, 0, 0, 3]), (1, [0; 5])]) }
+  criteria = [Criterion { category: fun, weight: 2 }, Criterion { category: art, weight: 1 }]
+  drawn = read_chart(overall_chart(criteria.list(), [mixed], [mute]))
+  expect drawn.heading == ["Overall", "2 entries · 3 votes · 2 × Fun, 1 × Art"]
+  expect drawn.bar(drawn.rows[0]) == [
+    chart_reader.Part { rating: 1, left: -80.0, width: 80.0, tooltip: "33.3% rated it 1" },
+    chart_reader.Part { rating: 5, left: 0.0, width: 160.0, tooltip: "66.7% rated it 5" },
+  ]
+  expect drawn.rows[0].bar_labels().is_empty() and drawn.bar(drawn.rows[1]).is_empty()
+  expect drawn.rows[1].bar_labels().map(note => note.text) == ["no votes in a category"]
+
+  notes = drawn.footnotes().map(note => note.text).join(" ")
+  expect notes.contains(
+    each("Bars show the weighted", "Votes is the fewest", "Score is the weighted")
+  )
+  expect not notes.contains("counts") and not notes.contains("overall mean")
+}
+
+test "by a browser's measure, all of the weights are on the chart, and above its key" {
+  character = each(measured_widths.keys())
+  for count in [1, 7, 40] {
+    name = character.repeat(count)
+    criteria = List.filled_by(10, at => Criterion { category: Category(name, at), weight: 100 })
+    drawn = read_chart(overall_chart(criteria, [winner("Moth")]))
+    lines = drawn.heading[1..].map(line => line.replace("&amp;", "&"))
+    expect lines.join(" ") == "1 entry · 10 votes · " + List.filled(10, "100 × {name}").join(", ")
+    for at, line in lines {
+      // The counts take 120 pixels, and each weight 48 besides its name.
+      used = F64(margin + 120 * Int(at == 0)) + F64(line.count("×")) * (48.0 + measured_width(name))
+      expect used < drawn.width
+    }
+
+    // The key starts 44 pixels above the column heads, and a line takes 14.
+    expect drawn.heading_bottom + 4.0 < drawn.heads.y - 44.0
+    expect drawn.heading_bottom >= 46.0 + 14.0 * F64(lines.size)
+    expect drawn.heads.y + 20.0 <= drawn.rows[0].y
+  }
+}

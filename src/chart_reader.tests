@@ -14,6 +14,7 @@ pub data ChartRow { center: F64, y: F64, tags: List<Tag> }
 
 pub data Chart {
   heading: List<Text>,
+  heading_bottom: F64,
   width: F64,
   height: F64,
   heads: ChartRow,
@@ -23,8 +24,10 @@ pub data Chart {
 pub fn read_chart(svg: Str) -> Chart {
   groups = svg.split_text("<g transform=\"translate(").list()
   top = tags_in(groups[0])
+  heading = top.filter(tag => tag.is_a("text"))
   Chart {
-    heading: top.filter(tag => tag.is_a("text")).map(tag => tag.text),
+    heading: heading.map(tag => tag.text),
+    heading_bottom: heading[heading.size - 1].number("y"),
     width: only(top, tag => tag.is_a("svg")).number("width"),
     height: only(top, tag => tag.is_a("svg")).number("height"),
     heads: read_row(groups[1]),

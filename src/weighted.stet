@@ -58,7 +58,13 @@ pub Mean is Ratio {
   }
 }
 
-pub fn Mean.rounded(self) -> Thousandths {
-  units = @numerator.mul_int(1000).div_rounded(@denominator, :half_up)?.to_int()
-  Thousandths.units(units else panic("a mean is at most 5"))
+pub fn Mean.rounded(self) -> Thousandths { Thousandths.units(@thousandths()) }
+
+pub type Percent = Decimal(1)
+
+pub fn Mean.percent(self) -> Percent { Percent.units(@thousandths()) }
+
+fn Mean.thousandths(self) -> Int {
+  @numerator.mul_int(1000).div_rounded(@denominator, :half_up)?.to_int()
+    else panic("a mean is at most 5")
 }
