@@ -21,6 +21,7 @@ Then open charts/fun.svg, charts/art.svg or charts/theme.svg in a browser. The d
 |-|-|-|
 | `-o`, `--out DIR` | charts | The folder for the charts. Those that this run makes replace earlier ones, and others are left alone. |
 | `--categories LIST` | Fun,Art,Theme | 1 to 10 categories, in the order of their tables. |
+| `--overall LIST` | | Adds a last table and overall.svg, from some of those categories with weights, as in `fun=2,art`. |
 | `--min-votes N` | 3 | The votes that an entry needs to be ranked in a category. |
 | `--pull N` | 5 | The imaginary votes at the overall mean that each entry is given, from 1 to 1,000,000. |
 | `--seed N` | 1 | Chooses the resamples. It never changes a score or a place. |
@@ -79,6 +80,17 @@ held the deserved place 89% of the time with fifty votes, but only 63% with thre
 fewer than 10 votes in its category is marked, as in `2–4*`, and its table and chart end with a line
 that says why.
 
+### The overall
+`--overall "fun=2,art"` lists the categories that count, each with a whole weight from 1 to 100, or 1
+if there's no `=`. It can't be used with a category called Overall. Over the listed categories:
+
+- Votes is the fewest that the entry has in any of them. The minimum and the `*` go by that.
+- Average and Score are the weighted means of its exact averages and scores. Places and ties are exact.
+- A resample draws, once for them all, from everyone who answered any of them. A category that draws
+  no votes scores every entry alike.
+- Each part of a bar is the weighted mean of that rating's shares, however many voted in each.
+
+### Size
 A million ballots for 10,000 entries took 7 seconds and 270 MB on four cores. Memory grows by about
 16 bytes for each entry in each resample.
 

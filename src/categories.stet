@@ -59,6 +59,9 @@ pub type Problem =
   | fixed_column(Text)
   | repeated(Text)
   | same_file(Text, Text)
+  | unknown_name(Text)
+  | bad_weight(Text)
+  | overall_file_taken(Text)
 
 Problem is Shown {
   fn text(self) -> Text {
@@ -71,6 +74,10 @@ Problem is Shown {
       :repeated(name) => "\"{name}\" is listed twice"
       :same_file(first, second) =>
         "\"{first}\" and \"{second}\" would both be saved as {chart_file(first)}"
+      :unknown_name(name) => "\"{name}\" isn't one of the --categories"
+      :bad_weight(weight) => "expected a whole weight from 1 to 100, but got \"{weight}\""
+      :overall_file_taken(name) =>
+        "{chart_file(overall_title)} is already the chart of \"{name}\" in --categories"
     }
   }
 }
@@ -113,6 +120,40 @@ fn check_name(category: Category) {
 
   if fixed_columns.has(category.column) { fail Problem.fixed_column(title) }
 }
+
+// Reads a list such as "fun=2, audio", of some of the categories that were `asked`.
+pub fn parse_overall(list: Str, asked: [Category]) -> List<Criterion> {
+  // Only the jam's categories count, and none counts twice.
+  claim if succeeds {
+    every i, a in result {
+      asked.has(a.category) and every j, b in result { i == j or a.category != b.category }
+    }
+  }
+
+  if owner_of_file(asked, overall_title) is some(owner) {
+    fail Problem.overall_file_taken(owner.title)
+  }
+
+  var criteria = List<Criterion>()
+  for item in list.split(',') {
+    (name, written_weight) = item.cut('=')
+    column = name_key(name)
+    if column.is_empty() { fail Problem.blank_name }
+    category = asked.first_where(known => known.column == column)
+      else fail Problem.unknown_name(unicode.trim(name))
+    if criteria.any(other => other.category == category) {
+      fail Problem.repeated(unicode.trim(name))
+    }
+
+    digits = unicode.trim(written_weight else "1")
+    weight = parse_weight(digits) else fail Problem.bad_weight(digits)
+    criteria.push(Criterion { category, weight })
+  }
+
+  criteria
+}
+
+fn parse_weight(digits: Str) -> Weight? { Weight.of(try digits.parse_digits(10)) }
 
 // Finds the category whose chart a chart with this title would replace. Some disks ignore case, and
 // how an accent is typed.

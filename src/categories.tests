@@ -38,3 +38,24 @@ test "no two categories share a column or a file" {
   expect parse(each("Level Design,Fun,level-design", "é a,E\u{301}-a")) fails :same_file(_, _)
   expect parse("a b,a--b,ab,a_b").size == 4
 }
+
+fn weights_in(list: Str) -> List<Text> {
+  parse_overall(list, parse("Fun,Level Design,Art")).map(criterion => criterion.label())
+}
+
+test "the overall keeps its own order, and the categories' titles" {
+  expect weights_in(" level  DESIGN\u{a0}=\u{a0}100 , f\u{200b}un")
+    == ["100 × Level Design", "1 × Fun"]
+  expect weights_in("art=1") == ["1 × Art"]
+}
+
+test "a weight is a whole number from 1 to 100" {
+  weight = each("", "0", "101", "-1", "+2", "1.5", "2 0", "2=2", "x", "99999999999999999999")
+  expect weights_in("fun={weight}") fails :bad_weight(_)
+}
+
+test "the overall lists known categories, each of them once" {
+  expect weights_in(each("", "fun,", "=2")) fails :blank_name
+  expect weights_in(each("audio", "level-design", "fun,voter")) fails :unknown_name(_)
+  expect weights_in("fun=2,art,FUN=3") fails :repeated("FUN")
+}

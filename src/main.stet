@@ -4,7 +4,7 @@
 import cli
 import io
 import system
-import ./categories { Subject, chart_file }
+import ./categories { Category, Subject, chart_file }
 import ./chart
 import ./input
 import ./ranking { Rules }
@@ -20,6 +20,7 @@ data Options {
   entries: cli.File,  // CSV with the columns entry and team
   out: cli.File?,  // folder for the charts (default: charts)
   categories: Text = "Fun,Art,Theme",  // the categories to rank, with commas between them
+  overall: Text?,  // also rank by these categories together, with weights, as in fun=2,art
   min_votes: Positive = 3,  // votes that an entry needs to be ranked in a category
   pull: Pull = 5,  // imaginary votes at the overall mean that each entry is given
   seed: Int = 1,  // chooses the resamples, and never changes a score or a place
@@ -30,7 +31,8 @@ Options is cli.Cli {
   ballots as "BALLOTS",
   entries as "ENTRIES",
   out as "-o --out DIR",
-  categories as "--categories LIST"
+  categories as "--categories LIST",
+  overall as "--overall LIST"
 }
 
 type Failure = bad_input(Text) | write_failed(Text)
@@ -59,6 +61,20 @@ fn save_charts(options: Options, all_results: [Results], rules: Rules, plan: Pla
 
 fn chart_path(folder: Path, subject: Subject) -> Path { "{folder}/{chart_file(subject.title())}" }
 
+// In the order of their tables.
+fn subjects_of(asked: [Category], overall: Text?) -> List<Subject> {
+  var subjects = asked.map(category => Subject.category(category))
+  if overall is some(list) {
+    criteria = categories.parse_overall(list, asked) catch e {
+      fail Failure.bad_input("--overall: {e}")
+    }
+
+    subjects.push(:overall(criteria))
+  }
+
+  subjects
+}
+
 fn run(options: Options) {
   // What's screened is what was read, and what's ranked is what passed, by the options given.
   claim before screening.screen(cast, listed) {
@@ -80,6 +96,7 @@ fn run(options: Options) {
     fail Failure.bad_input("--categories: {e}")
   }
 
+  subjects = subjects_of(asked, options.overall)
   entries_text = read_text(options.entries)
   entries = input.read_entries(entries_text) catch e {
     fail Failure.bad_input("{options.entries.text()}: {e}")
@@ -94,9 +111,7 @@ fn run(options: Options) {
   screened = screening.screen(ballots, entries)
   rules = Rules { min_votes: options.min_votes, pull: options.pull }
   plan = Plan { seed: options.seed, resamples: options.resamples }
-  all_results = asked.map(category => {
-    results.of(screened.counted, entries, :category(category), rules, plan)
-  })
+  all_results = subjects.map(subject => results.of(screened.counted, entries, subject, rules, plan))
 
   save_charts(options, all_results, rules, plan) catch io.Error(e) {
     fail Failure.write_failed(e.unquoted())

@@ -303,6 +303,35 @@ test "a bad list of categories says what's wrong, and saves no chart" with scena
   })
 }
 
+test "a bad overall says what's wrong, and saves no chart" with scenarios {
+  (options, message) = each(
+    ("''", "a name is blank"),
+    ("fun,audio", `"audio" isn't one of the --categories`),
+    ("fun,Fun=2", `"Fun" is listed twice`),
+    ("fun=0", `expected a whole weight from 1 to 100, but got "0"`),
+    (
+      "fun --categories Fun,OVERALL",
+      `overall.svg is already the chart of "OVERALL" in --categories`,
+    ),
+  )
+  with_tool(() => {
+    expect run_command("b e --overall {options}") == refusal("--overall: {message}")
+    expect read_file("charts/fun.svg") is none and read_file("charts/overall.svg") is none
+  })
+}
+
+test "overall.svg is only touched by a run that makes it, and never if it's an input"
+    with scenarios {
+  (inputs, contents) = each(("overall.svg e", ballots_csv), ("b overall.svg", entries_csv))
+  with_tool(() => {
+    write_file("overall.svg", contents)
+    expect run_command("{inputs} -o . --overall fun")
+      == refusal("overall.svg would overwrite an input")
+    expect read_file("fun.svg") is none
+    expect run_command("{inputs} -o .").exit_code == 0 and read_file("overall.svg") == contents
+  })
+}
+
 test "bad input leaves the earlier charts alone" with scenarios {
   with_tool(() => {
     expect run_command("b e").exit_code == 0

@@ -44,7 +44,15 @@ pub fn standings(shown: Results) -> Text {
     rows.push([absent, row.title, "{row.blend.votes()}", average_label(row.blend), absent, absent])
   }
 
-  note = if shown.mean is some(mean) { "overall mean {mean.rounded()}" } else { "no votes" }
+  note = match shown.subject {
+    :category(_) => if shown.mean is some(mean) {
+      "overall mean {mean.rounded()}"
+    } else {
+      "no votes"
+    }
+    :overall(criteria) => criteria.map(criterion => criterion.label()).join(", ")
+  }
+
   footnote = if shown.few_votes_note() is some(line) { "{line}\n" } else { "" }
   "{shown.subject.title()} ({note})\n"
     + unicode.format_table(rows, [:right, :left, :right, :right, :right, :right])
