@@ -2,9 +2,9 @@
 import server/scenarios { CommandResult, run_command }
 import ./main
 
-fn expect_run(ballots: Str, entries: Str, expected: CommandResult) {
+fn expect_run(ballots: Str, entries: Str, expected: CommandResult, options: Str = "") {
   scenarios.run(main.main, autostart: false, files: [("b", ballots), ("e", entries)], () => {
-    expect run_command("b e") == expected
+    expect run_command("b e {options}") == expected
   })
 }
 
@@ -239,4 +239,319 @@ test "a row with only a note is refused, at its true line" with scenarios {
     """
   stderr = "jam-bars: b: line 5: the ballot has no voter\n"
   expect_run(ballots, entries, CommandResult { exit_code: 2, stderr })
+}
+
+test "a ballot's own Overall is a category, and other columns are ignored" with scenarios {
+  options = "--categories 'Level Design, Overall'"
+  entries = "entry,team\nMoth,Ann\nKelp,\n"
+  ballots = """
+    voter,entry,time,fun,OVERALL,level  design
+    eli,Moth,2027-01-03T10:00:00Z,great,5,2
+    fay,Moth,2027-01-03T10:00:00Z,great,5,2
+    gus,Moth,2027-01-03T10:00:00Z,great,5,2
+    eli,Kelp,2027-01-03T10:00:00Z,0,3,4
+    fay,Kelp,2027-01-03T10:00:00Z,0,3,4
+    gus,Kelp,2027-01-03T10:00:00Z,0,3,4
+    ann,Moth,2027-01-03T10:00:00Z,,5,5
+    hal,Kelp,2027-01-03T10:00:00Z,,1,1
+    hal,Kelp,2027-01-03T11:00:00Z,5,,
+
+    """
+  stdout = """
+    9 ballots: 7 counted, 1 replaced by a later one, 1 for the voter's own team
+
+    Level Design (overall mean 3.000)
+    Place  Entry  Votes  Average  Score  Plausible
+        1  Kelp       3    4.000  3.375         1*
+        2  Moth       3    2.000  2.625         2*
+    * Fewer than 10 votes, so this range may be too narrow.
+
+    Overall (overall mean 4.000)
+    Place  Entry  Votes  Average  Score  Plausible
+        1  Moth       3    5.000  4.375         1*
+        2  Kelp       3    3.000  3.625         2*
+    * Fewer than 10 votes, so this range may be too narrow.
+
+    """
+  expect_run(ballots, entries, CommandResult { stdout }, options)
+}
+
+test "the overall goes by an entry's fewest votes in the listed categories" with scenarios {
+  options = "--categories Fun,Audio,Theme --overall 'AUDIO, fun = 2'"
+  entries = "entry,team\nMoth,\nKelp,\nMute,\nBus,\n"
+  ballots = """
+    voter,entry,time,fun,audio,theme
+    eli,Moth,2027-01-03T10:00:00Z,5,2,
+    fay,Moth,2027-01-03T10:00:00Z,5,2,
+    gus,Moth,2027-01-03T10:00:00Z,5,2,
+    eli,Kelp,2027-01-03T10:00:00Z,3,5,4
+    fay,Kelp,2027-01-03T10:00:00Z,3,5,4
+    gus,Kelp,2027-01-03T10:00:00Z,3,5,4
+    eli,Mute,2027-01-03T10:00:00Z,4,,2
+    fay,Mute,2027-01-03T10:00:00Z,4,,2
+    gus,Mute,2027-01-03T10:00:00Z,4,,2
+    eli,Bus,2027-01-03T10:00:00Z,1,1,
+    fay,Bus,2027-01-03T10:00:00Z,1,2,
+    gus,Bus,2027-01-03T10:00:00Z,1,,
+
+    """
+  stdout = """
+    12 ballots: 12 counted, 0 replaced by a later one, 0 for the voter's own team
+
+    Fun (overall mean 3.250)
+    Place  Entry  Votes  Average  Score  Plausible
+        1  Moth       3    5.000  3.906         1*
+        2  Mute       3    4.000  3.531         2*
+        3  Kelp       3    3.000  3.156         3*
+        4  Bus        3    1.000  2.406         4*
+    * Fewer than 10 votes, so this range may be too narrow.
+
+    Audio (overall mean 3.000)
+    Place  Entry  Votes  Average  Score  Plausible
+        1  Kelp       3    5.000  3.750         1*
+        2  Moth       3    2.000  2.625         2*
+        –  Bus        2    1.500      –          –
+        –  Mute       0        –      –          –
+    * Fewer than 10 votes, so this range may be too narrow.
+
+    Theme (overall mean 3.000)
+    Place  Entry  Votes  Average  Score  Plausible
+        1  Kelp       3    4.000  3.375         1*
+        2  Mute       3    2.000  2.625         2*
+        –  Bus        0        –      –          –
+        –  Moth       0        –      –          –
+    * Fewer than 10 votes, so this range may be too narrow.
+
+    Overall (1 × Audio, 2 × Fun)
+    Place  Entry  Votes  Average  Score  Plausible
+        1  Moth       3    4.000  3.479         1*
+        2  Kelp       3    3.667  3.354         2*
+        –  Bus        2    1.167      –          –
+        –  Mute       0        –      –          –
+    * Fewer than 10 votes, so this range may be too narrow.
+
+    """
+  expect_run(ballots, entries, CommandResult { stdout }, options)
+}
+
+test "different scores can tie overall" with scenarios {
+  options = "--categories Fun,Art --overall fun=2,art=1 --pull 4"
+  entries = "entry,team\nMoth,\nKelp,\nBus,\n"
+  ballots = """
+    voter,entry,time,fun,art
+    eli,Moth,2027-01-03T10:00:00Z,5,1
+    fay,Moth,2027-01-03T10:00:00Z,5,1
+    gus,Moth,2027-01-03T10:00:00Z,5,1
+    eli,Kelp,2027-01-03T10:00:00Z,4,3
+    fay,Kelp,2027-01-03T10:00:00Z,4,3
+    gus,Kelp,2027-01-03T10:00:00Z,4,3
+    eli,Bus,2027-01-03T10:00:00Z,2,2
+    fay,Bus,2027-01-03T10:00:00Z,2,2
+    gus,Bus,2027-01-03T10:00:00Z,2,2
+
+    """
+  stdout = """
+    9 ballots: 9 counted, 0 replaced by a later one, 0 for the voter's own team
+
+    Fun (overall mean 3.667)
+    Place  Entry  Votes  Average  Score  Plausible
+        1  Moth       3    5.000  4.238         1*
+        2  Kelp       3    4.000  3.810         2*
+        3  Bus        3    2.000  2.952         3*
+    * Fewer than 10 votes, so this range may be too narrow.
+
+    Art (overall mean 2.000)
+    Place  Entry  Votes  Average  Score  Plausible
+        1  Kelp       3    3.000  2.429         1*
+        2  Bus        3    2.000  2.000         2*
+        3  Moth       3    1.000  1.571         3*
+    * Fewer than 10 votes, so this range may be too narrow.
+
+    Overall (2 × Fun, 1 × Art)
+    Place  Entry  Votes  Average  Score  Plausible
+       =1  Kelp       3    3.667  3.349         1*
+       =1  Moth       3    3.667  3.349         1*
+        3  Bus        3    2.000  2.635         3*
+    * Fewer than 10 votes, so this range may be too narrow.
+
+    """
+  expect_run(ballots, entries, CommandResult { stdout }, options)
+}
+
+test "the overall is exact with the largest pull and weight" with scenarios {
+  options = "--overall fun=100,art=50,theme=49 --pull 1000000"
+  entries = "entry,team\nMoth,\nKelp,\n"
+  ballots = """
+    voter,entry,time,fun,art,theme
+    eli,Moth,2027-01-03T10:00:00Z,5,2,3
+    fay,Moth,2027-01-03T10:00:00Z,5,2,3
+    gus,Moth,2027-01-03T10:00:00Z,5,2,3
+    eli,Kelp,2027-01-03T10:00:00Z,4,3,4
+    fay,Kelp,2027-01-03T10:00:00Z,4,3,4
+    gus,Kelp,2027-01-03T10:00:00Z,4,3,4
+
+    """
+  stdout = """
+    6 ballots: 6 counted, 0 replaced by a later one, 0 for the voter's own team
+
+    Fun (overall mean 4.500)
+    Place  Entry  Votes  Average  Score  Plausible
+        1  Moth       3    5.000  4.500         1*
+        2  Kelp       3    4.000  4.500         2*
+    * Fewer than 10 votes, so this range may be too narrow.
+
+    Art (overall mean 2.500)
+    Place  Entry  Votes  Average  Score  Plausible
+        1  Kelp       3    3.000  2.500         1*
+        2  Moth       3    2.000  2.500         2*
+    * Fewer than 10 votes, so this range may be too narrow.
+
+    Theme (overall mean 3.500)
+    Place  Entry  Votes  Average  Score  Plausible
+        1  Kelp       3    4.000  3.500         1*
+        2  Moth       3    3.000  3.500         2*
+    * Fewer than 10 votes, so this range may be too narrow.
+
+    Overall (100 × Fun, 50 × Art, 49 × Theme)
+    Place  Entry  Votes  Average  Score  Plausible
+        1  Moth       3    3.754  3.751         1*
+        2  Kelp       3    3.749  3.751         2*
+    * Fewer than 10 votes, so this range may be too narrow.
+
+    """
+  expect_run(ballots, entries, CommandResult { stdout }, options)
+}
+
+test "voters are drawn once for all categories, so their moods cancel out" with scenarios {
+  options = "--categories Fun,Art --overall fun,art"
+  entries = "entry,team\nMoth,\nKelp,\nBus,\n"
+  ballots = """
+    voter,entry,time,fun,art
+    v0,Moth,2027-01-03T10:00:00Z,2,5
+    v0,Kelp,2027-01-03T10:00:00Z,4,2
+    v0,Bus,2027-01-03T10:00:00Z,1,
+    v1,Moth,2027-01-03T10:00:00Z,5,2
+    v1,Kelp,2027-01-03T10:00:00Z,2,4
+    v1,Bus,2027-01-03T10:00:00Z,1,1
+    v2,Moth,2027-01-03T10:00:00Z,2,5
+    v2,Kelp,2027-01-03T10:00:00Z,4,2
+    v2,Bus,2027-01-03T10:00:00Z,1,1
+    v3,Moth,2027-01-03T10:00:00Z,5,2
+    v3,Kelp,2027-01-03T10:00:00Z,2,4
+    v3,Bus,2027-01-03T10:00:00Z,1,1
+    v4,Moth,2027-01-03T10:00:00Z,2,5
+    v4,Kelp,2027-01-03T10:00:00Z,4,2
+    v4,Bus,2027-01-03T10:00:00Z,1,1
+    v5,Moth,2027-01-03T10:00:00Z,5,2
+    v5,Kelp,2027-01-03T10:00:00Z,2,4
+    v5,Bus,2027-01-03T10:00:00Z,1,1
+    v6,Moth,2027-01-03T10:00:00Z,2,5
+    v6,Kelp,2027-01-03T10:00:00Z,4,2
+    v6,Bus,2027-01-03T10:00:00Z,1,1
+    v7,Moth,2027-01-03T10:00:00Z,5,2
+    v7,Kelp,2027-01-03T10:00:00Z,2,4
+    v7,Bus,2027-01-03T10:00:00Z,1,1
+    v8,Moth,2027-01-03T10:00:00Z,2,5
+    v8,Kelp,2027-01-03T10:00:00Z,4,2
+    v8,Bus,2027-01-03T10:00:00Z,1,1
+    v9,Moth,2027-01-03T10:00:00Z,5,2
+    v9,Kelp,2027-01-03T10:00:00Z,2,4
+    v9,Bus,2027-01-03T10:00:00Z,1,1
+
+    """
+  stdout = """
+    30 ballots: 30 counted, 0 replaced by a later one, 0 for the voter's own team
+
+    Fun (overall mean 2.500)
+    Place  Entry  Votes  Average  Score  Plausible
+        1  Moth      10    3.500  3.167        1–2
+        2  Kelp      10    3.000  2.833        1–2
+        3  Bus       10    1.000  1.500          3
+
+    Art (overall mean 2.552)
+    Place  Entry  Votes  Average  Score  Plausible
+        1  Moth      10    3.500  3.184        1–2
+        2  Kelp      10    3.000  2.851        1–2
+        3  Bus        9    1.000  1.554         3*
+    * Fewer than 10 votes, so this range may be too narrow.
+
+    Overall (1 × Fun, 1 × Art)
+    Place  Entry  Votes  Average  Score  Plausible
+        1  Moth      10    3.500  3.175          1
+        2  Kelp      10    3.000  2.842          2
+        3  Bus        9    1.000  1.527         3*
+    * Fewer than 10 votes, so this range may be too narrow.
+
+    """
+  expect_run(ballots, entries, CommandResult { stdout }, options)
+}
+
+test "a resample may draw no votes in a category" with scenarios {
+  options = "--categories Fun,Audio --overall fun,audio --min-votes 1"
+  entries = "entry,team\nMoth,\nKelp,\n"
+  ballots = """
+    voter,entry,time,fun,audio
+    eli,Moth,2027-01-03T10:00:00Z,4,
+    eli,Kelp,2027-01-03T10:00:00Z,3,
+    fay,Moth,2027-01-03T10:00:00Z,,1
+    fay,Kelp,2027-01-03T10:00:00Z,,5
+
+    """
+  stdout = """
+    4 ballots: 4 counted, 0 replaced by a later one, 0 for the voter's own team
+
+    Fun (overall mean 3.500)
+    Place  Entry  Votes  Average  Score  Plausible
+        1  Moth       1    4.000  3.583         1*
+        2  Kelp       1    3.000  3.417         2*
+    * Fewer than 10 votes, so this range may be too narrow.
+
+    Audio (overall mean 3.000)
+    Place  Entry  Votes  Average  Score  Plausible
+        1  Kelp       1    5.000  3.333         1*
+        2  Moth       1    1.000  2.667         2*
+    * Fewer than 10 votes, so this range may be too narrow.
+
+    Overall (1 × Fun, 1 × Audio)
+    Place  Entry  Votes  Average  Score  Plausible
+        1  Kelp       1    4.000  3.375       1–2*
+        2  Moth       1    2.500  3.125       1–2*
+    * Fewer than 10 votes, so this range may be too narrow.
+
+    """
+  expect_run(ballots, entries, CommandResult { stdout }, options)
+}
+
+test "the overall can't use a column that isn't a category" with scenarios {
+  options = "--overall fun,audio"
+  entries = "entry,team\nMoth,\n"
+  ballots = """
+    voter,entry,time,fun,art,theme,audio
+    eli,Moth,2027-01-03T10:00:00Z,5,4,3,2
+    fay,Moth,2027-01-03T10:00:00Z,5,4,3,2
+    gus,Moth,2027-01-03T10:00:00Z,5,4,3,2
+
+    """
+  stderr = """
+    jam-bars: --overall: "audio" isn't one of the --categories
+
+    """
+  expect_run(ballots, entries, CommandResult { exit_code: 2, stderr }, options)
+}
+
+test "two categories can't share a file" with scenarios {
+  options = "--categories 'Level Design,level-design'"
+  entries = "entry,team\nMoth,\n"
+  ballots = """
+    voter,entry,time,Level Design,level-design
+    eli,Moth,2027-01-03T10:00:00Z,5,4
+    fay,Moth,2027-01-03T10:00:00Z,5,4
+    gus,Moth,2027-01-03T10:00:00Z,5,4
+
+    """
+  stderr = """
+    jam-bars: --categories: "Level Design" and "level-design" would both be saved as level-design.svg
+
+    """
+  expect_run(ballots, entries, CommandResult { exit_code: 2, stderr }, options)
 }
