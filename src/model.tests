@@ -12,6 +12,38 @@ const questions: List<Text> = ["Fun", "Art", "Theme"]
 // Voter n is on the team of entry n. The ranges are small, so that repeats and ties are common.
 data Row { voter: Int, entry: Int, minute: Int, answers: List<Int?> }
 
+// A question that counts toward a table.
+data Listed { question: Int, weight: Int }
+
+fn alone(question: Int) -> List<Listed> { [Listed { question, weight: 1 }] }
+
+// Lists one to three of the questions, in any order. Small weights make ties likelier.
+fn random_overall(seed: Int) -> List<Listed> {
+  var rng = random.stream(seed, 99)
+  most = if rng.below(3) == 0 { 100 } else { 2 }
+  var listed = List.filled_by(3, question => Listed { question, weight: 1 + rng.below(most) })
+  rng.shuffle(edit listed)
+  listed.truncate(1 + rng.below(3))
+  listed
+}
+
+fn weights_text(listed: [Listed]) -> Text {
+  listed.map(item => "{item.weight} × {questions[item.question]}").join(", ")
+}
+
+// Each fraction is a numerator and a denominator. If any denominator is 0, so is the mean's.
+fn weighted_mean(listed: [Listed], value_in: fn(Int) -> (Int, Int)) -> (Int, Int) {
+  var common = 1, total = 0
+  for item in listed { common *= value_in(item.question).1 }
+  if common == 0 { return (0, 0) }
+  for item in listed {
+    (numerator, denominator) = value_in(item.question)
+    total += item.weight * numerator * (common / denominator)
+  }
+
+  (total, common * listed.sum(item => item.weight))
+}
+
 fn random_answers(skip_one_in: Int, edit rng: random.Rng) -> List<Int?> {
   List.filled_by(3, _ => if rng.below(skip_one_in) == 0 { none } else { 1 + rng.below(5) })
 }
@@ -57,21 +89,26 @@ fn given(rows: [Row], question: Int, entry: Int) -> List<Int> {
 // The average of an entry's ratings and two more at the mean, as a numerator and a denominator.
 fn model_score(rows: [Row], question: Int, entry: Int) -> (Int, Int) {
   all = rows.filter_map(row => row.answers[question])
+  if all.is_empty() { return (0, 1) }
   padded = given(rows, question, entry).map(rating => rating * all.size) + [all.sum(), all.sum()]
   (padded.sum(), padded.size * all.size)
 }
 
-fn model_place(rows: [Row], question: Int, entry: Int, ranked: [Int]) -> Int {
-  mine = model_score(rows, question, entry)
+fn weighted_score(rows: [Row], listed: [Listed], entry: Int) -> (Int, Int) {
+  weighted_mean(listed, question => model_score(rows, question, entry))
+}
+
+fn model_place(rows: [Row], listed: [Listed], entry: Int, ranked: [Int]) -> Int {
+  mine = weighted_score(rows, listed, entry)
   1 + ranked
-    .map(rival => model_score(rows, question, rival))
-    .count(theirs => theirs.0 * mine.1 > mine.0 * theirs.1)
+    .map(rival => weighted_score(rows, listed, rival))
+    .count(theirs => i128(theirs.0) * mine.1 > i128(mine.0) * theirs.1)
 }
 
 // With 20 resamples, the middle 90% leaves out one at each end.
-fn model_range(rows: [Row], question: Int, entry: Int, ranked: [Int], seed: Int) -> (Int, Int) {
-  voters =
-    Set.of(rows.filter(row => row.answers[question] is not none).map(row => row.voter)).keys()
+fn model_range(rows: [Row], listed: [Listed], entry: Int, ranked: [Int], seed: Int) -> (Int, Int) {
+  answered = rows.filter(row => listed.any(item => row.answers[item.question] is not none))
+  voters = Set.of(answered.map(row => row.voter)).keys()
   places = List
     .filled_by(20, index => {
       var rng = random.stream(seed, index), drawn = List<Row>()
@@ -80,10 +117,10 @@ fn model_range(rows: [Row], question: Int, entry: Int, ranked: [Int], seed: Int)
         drawn.append(rows.filter(row => row.voter == voter))
       }
 
-      model_place(drawn, question, entry, ranked)
+      model_place(drawn, listed, entry, ranked)
     })
     .sorted()
-  actual = model_place(rows, question, entry, ranked)
+  actual = model_place(rows, listed, entry, ranked)
   (min(places[1], actual), max(places[18], actual))
 }
 
@@ -93,27 +130,50 @@ fn decimal(numerator: Int, denominator: Int) -> Text {
   "{thousandths / 1000}.{(thousandths % 1000).zero_pad(3)}"
 }
 
-data Standing { title: Text, ratings: List<Int>, rank: ModelRank? }
+data Standing {
+  title: Text,
+  listed: List<Listed>,
+  ratings: List<List<Int>>,  // A list for each question.
+  rank: ModelRank?,
+}
+
 data ModelRank { place: Int, is_shared: Bool, score: Text, best: Int, worst: Int }
 
-fn model_standings(rows: [Row], question: Int, min_votes: Int, seed: Int) -> List<Standing> {
+fn standing_of(rows: [Row], listed: [Listed], entry: Int, take rank: ModelRank?) -> Standing {
+  ratings = List.filled_by(3, question => given(rows, question, entry))
+  Standing { title: titles[entry], listed, ratings, rank }
+}
+
+fn Standing.votes(self) -> Int {
+  @listed.map(item => @ratings[item.question].size).sorted()[0]
+}
+
+fn Standing.share(self, is_counted: fn(Int) -> Bool) -> (Int, Int) {
+  weighted_mean(
+    @listed,
+    question => (@ratings[question].count(is_counted), @ratings[question].size),
+  )
+}
+
+fn model_standings(rows: [Row], listed: [Listed], min_votes: Int, seed: Int) -> List<Standing> {
   var standings = List<Standing>()
-  ranked = [0, 1, 2, 3].filter(entry => given(rows, question, entry).size >= min_votes)
+  ranked = [0, 1, 2, 3].filter(entry => {
+    listed.all(item => given(rows, item.question, entry).size >= min_votes)
+  })
+
   for place in 1..=4 {
-    holders = ranked.filter(entry => model_place(rows, question, entry, ranked) == place)
+    holders = ranked.filter(entry => model_place(rows, listed, entry, ranked) == place)
     for entry in holders {
-      (numerator, denominator) = model_score(rows, question, entry)
+      (numerator, denominator) = weighted_score(rows, listed, entry)
       score = decimal(numerator, denominator)
-      (best, worst) = model_range(rows, question, entry, ranked, seed)
+      (best, worst) = model_range(rows, listed, entry, ranked, seed)
       rank = ModelRank { place, is_shared: holders.size > 1, score, best, worst }
-      standings.push(Standing { title: titles[entry], ratings: given(rows, question, entry), rank })
+      standings.push(standing_of(rows, listed, entry, rank))
     }
   }
 
-  for entry, title in titles {
-    if not ranked.has(entry) {
-      standings.push(Standing { title, ratings: given(rows, question, entry), rank: none })
-    }
+  for entry in 0..4 {
+    if not ranked.has(entry) { standings.push(standing_of(rows, listed, entry, none)) }
   }
 
   standings
@@ -121,12 +181,13 @@ fn model_standings(rows: [Row], question: Int, min_votes: Int, seed: Int) -> Lis
 
 // The place, title, votes and average, and then the score and range if there are any.
 fn Standing.cells(self) -> List<Text> {
-  average = decimal(@ratings.sum(), @ratings.size)
-  rank = @rank else return ["–", @title, "{@ratings.size}", average]
+  exact = weighted_mean(@listed, question => (@ratings[question].sum(), @ratings[question].size))
+  average = decimal(exact.0, exact.1)
+  rank = @rank else return ["–", @title, "{@votes()}", average]
   mark = if rank.is_shared { "=" } else { "" }
   range = if rank.best == rank.worst { "{rank.best}" } else { "{rank.best}–{rank.worst}" }
-  star = if @ratings.size <= 9 { "*" } else { "" }
-  ["{mark}{rank.place}", @title, "{@ratings.size}", average, rank.score, "{range}{star}"]
+  star = if @votes() <= 9 { "*" } else { "" }
+  ["{mark}{rank.place}", @title, "{@votes()}", average, rank.score, "{range}{star}"]
 }
 
 fn model_notes(standings: [Standing]) -> List<Text> {
@@ -134,11 +195,14 @@ fn model_notes(standings: [Standing]) -> List<Text> {
   ["* Fewer than 10 votes, so this range may be too narrow."]
 }
 
-fn model_table(rows: [Row], question: Int, min_votes: Int, seed: Int) -> Text {
+fn category_heading(rows: [Row], question: Int) -> Text {
   all = rows.filter_map(row => row.answers[question])
   mean = if all.is_empty() { "no votes" } else { "overall mean {decimal(all.sum(), all.size)}" }
-  var text = "{questions[question]} ({mean})\nPlace Entry Votes Average Score Plausible\n"
-  standings = model_standings(rows, question, min_votes, seed)
+  "{questions[question]} ({mean})"
+}
+
+fn model_table(heading: Str, standings: [Standing]) -> Text {
+  var text = "{heading}\nPlace Entry Votes Average Score Plausible\n"
   for standing in standings {
     text.add(standing.cells().join(" "))
     text.add(if standing.rank is none { " – –\n" } else { "\n" })
@@ -149,16 +213,18 @@ fn model_table(rows: [Row], question: Int, min_votes: Int, seed: Int) -> Text {
 }
 
 // Runs the command on these ballots, and passes on what it printed.
-fn with_run(rows: [Row], min_votes: Int, seed: Int, check: fn(Str)) {
+fn with_run(rows: [Row], min_votes: Int, seed: Int, overall: [Listed], check: fn(Str)) {
+  weights = overall.map(item => "{questions[item.question].upper_ascii()}={item.weight}")
+  option = if overall.is_empty() { "" } else { "--overall {weights.join(",")}" }
   entries = "entry,team\nC,v2\nA,v0\nd,v3\nb,v1\n"
   scenarios.run(main.main, autostart: false, files: [("b", as_csv(rows)), ("e", entries)], () => {
-    ran = run_command("b e --pull 2 --resamples 20 --min-votes {min_votes} --seed={seed}")
+    ran = run_command("b e --pull 2 --resamples 20 --min-votes {min_votes} --seed={seed} {option}")
     expect ran.exit_code == 0
     check(ran.stdout)
   })
 }
 
-fn check_standings(rows: [Row], min_votes: Int, seed: Int) {
+fn check_standings(rows: [Row], min_votes: Int, seed: Int, overall: [Listed] = []) {
   counted = counted_rows(rows)
   own = rows.count(row => row.voter == row.entry)
 
@@ -166,10 +232,16 @@ fn check_standings(rows: [Row], min_votes: Int, seed: Int) {
   expected.add("{rows.size - counted.size - own} replaced by a later one, ")
   expected.add("{own} for the voter's own team\n")
   for question in 0..3 {
-    expected.add("\n{model_table(counted, question, min_votes, seed)}")
+    standings = model_standings(counted, alone(question), min_votes, seed)
+    expected.add("\n{model_table(category_heading(counted, question), standings)}")
   }
 
-  with_run(rows, min_votes, seed, printed => {
+  if not overall.is_empty() {
+    standings = model_standings(counted, overall, min_votes, seed)
+    expected.add("\n{model_table("Overall ({weights_text(overall)})", standings)}")
+  }
+
+  with_run(rows, min_votes, seed, overall, printed => {
     expect printed.lines().map(line => line.words().list().join(" ")).join("\n") + "\n" == expected
   })
 }
@@ -178,11 +250,13 @@ test "the standings match a plain model" (seed: Int, size: u8, minimum: u8) with
   check_standings(random_rows(seed, Int(size) % 60), 1 + Int(minimum) % 4, seed)
 }
 
-fn check_charts(rows: [Row], min_votes: Int, seed: Int) {
-  with_run(rows, min_votes, seed, _ => {
-    for question, name in questions {
+fn check_charts(rows: [Row], min_votes: Int, seed: Int, overall: [Listed] = []) {
+  with_run(rows, min_votes, seed, overall, _ => {
+    var tables = List.filled_by(3, question => (questions[question], alone(question)))
+    if not overall.is_empty() { tables.push(("Overall", overall)) }
+    for (name, listed) in tables {
       svg = read_file("charts/{name.lower_ascii()}.svg") else panic("the chart is missing")
-      standings = model_standings(counted_rows(rows), question, min_votes, seed)
+      standings = model_standings(counted_rows(rows), listed, min_votes, seed)
       check_chart(read_chart(svg), name, standings)
 
       // The unranked entries' heading has all of them below it, and nobody else.
@@ -197,10 +271,18 @@ fn check_charts(rows: [Row], min_votes: Int, seed: Int) {
   })
 }
 
+fn model_subtitle(name: Str, standings: [Standing]) -> Text {
+  counts = "4 entries · {standings.sum(standing => standing.votes()).with_noun("vote")}"
+  listed = standings[0].listed
+  if name == "Overall" { return "{counts} · {weights_text(listed)}" }
+
+  all = standings.flat_map(standing => standing.ratings[listed[0].question])
+  if all.is_empty() { counts } else { "{counts} · overall mean {decimal(all.sum(), all.size)}" }
+}
+
 fn check_chart(chart: Chart, name: Str, standings: [Standing]) {
-  all = standings.flat_map(standing => standing.ratings)
-  mean = if all.is_empty() { "" } else { " · overall mean {decimal(all.sum(), all.size)}" }
-  expect chart.heading == ["{name}", "4 entries · {all.size.with_noun("vote")}{mean}"]
+  is_overall = name == "Overall"
+  expect chart.heading == ["{name}", model_subtitle(name, standings)]
 
   expect chart.rows.size == standings.size
   var above = chart.heads.y
@@ -214,7 +296,7 @@ fn check_chart(chart: Chart, name: Str, standings: [Standing]) {
     expect row.cells().map(cell => cell.text) == cells
     expect chart.cell_under("Votes", row) == cells[2]
       and chart.cell_under("Average", row) == cells[3]
-    check_bar(chart, row, standing.ratings)
+    check_bar(chart, row, standing, is_overall)
     if standing.rank is some(rank) {
       expect chart.cell_under("Score", row) == rank.score
       check_strip(row, rank, standings.count(other => other.rank is not none))
@@ -223,43 +305,56 @@ fn check_chart(chart: Chart, name: Str, standings: [Standing]) {
     }
   }
 
-  // Two footnotes are always there. Each is 12 pixels high, and mustn't be covered or cut off.
-  expect chart.footnotes()[2..].map(line => line.text) == model_notes(standings)
+  // Two footnotes are always there, or three overall. Each is 12 pixels high, and mustn't be
+  // covered or cut off.
+  expect chart.footnotes()[2 + Int(is_overall)..].map(line => line.text) == model_notes(standings)
   for line in chart.footnotes() {
     expect above + 12.0 <= line.number("y") <= chart.height - 12.0
     above = line.number("y")
   }
 }
 
-fn check_bar(chart: Chart, row: ChartRow, ratings: [Int]) {
+fn check_bar(chart: Chart, row: ChartRow, standing: Standing, is_overall: Bool) {
   full = chart.axis()[4].1
   expect full > 0.0
   expect chart.axis()
     == [("100%", -full), ("50%", -full / 2.0), ("0%", 0.0), ("50%", full / 2.0), ("100%", full)]
 
   parts = chart.bar(row)
-  expect parts.map(part => part.rating) == [1, 2, 3, 4, 5].filter(rating => ratings.has(rating))
-  if ratings.is_empty() {
-    expect row.bar_labels().map(label => label.text) == ["no votes"]
+  expect parts.map(part => part.rating)
+    == [1, 2, 3, 4, 5].filter(rating => standing.share(other => other == rating).0 > 0)
+  if standing.votes() == 0 {
+    note = if is_overall { "no votes in a category" } else { "no votes" }
+    expect row.bar_labels().map(label => label.text) == ["{note}"]
     return
   }
 
+  // With so few voters, each of a category's parts has room for its count.
+  expect row.bar_labels().size == if is_overall { 0 } else { parts.size }
+
   // The bar is the ratings in a row, lowest first, slid so that the middle of the 3s is at 0.
-  per_vote = full / F64(ratings.size)
-  middle =
-    F64(ratings.count(rating => rating < 3)) + F64(ratings.count(rating => rating == 3)) / 2.0
-  expect row.bar_labels().size == parts.size  // With so few voters, each part has room for one.
+  middle = to_float(standing.share(rating => rating < 3))
+    + to_float(standing.share(rating => rating == 3)) / 2.0
   for at, part in parts {
-    count = ratings.count(rating => rating == part.rating)
-    lower = ratings.count(rating => rating < part.rating)
-    expect (part.left - (F64(lower) - middle) * per_vote).abs() < 0.01
-    expect (part.width - F64(count) * per_vote).abs() < 0.02
+    share = standing.share(rating => rating == part.rating)
+    lower = to_float(standing.share(rating => rating < part.rating))
+    expect (part.left - (lower - middle) * full).abs() < 0.01
+    expect (part.width - to_float(share) * full).abs() < 0.02
+    if is_overall {
+      tenths = (2000 * share.0 + share.1) / (2 * share.1)
+      expect part.tooltip == "{tenths / 10}.{tenths % 10}% rated it {part.rating}"
+      continue
+    }
+
+    count = standing.ratings[standing.listed[0].question].count(rating => rating == part.rating)
     expect part.tooltip == "{count} rated it {part.rating}"
 
     label = row.bar_labels()[at]
     expect label.text == "{count}" and part.left < label.number("x") < part.left + part.width
   }
 }
+
+fn to_float(fraction: (Int, Int)) -> F64 { F64(fraction.0) / F64(fraction.1) }
 
 // The strip runs from first place to last.
 fn check_strip(row: ChartRow, rank: ModelRank, ranked_count: Int) {
@@ -286,21 +381,79 @@ test "the saved charts show ties, an unranked entry and a skipped question" with
     rows.push(Row { voter, entry: 2, minute: 0, answers: [voter - 1, 2, none] })
   }
 
-  expect model_standings(rows, 0, 3, 1).map(each => each.cells()[0]) == ["=1", "=1", "3", "–"]
-  expect model_standings(rows, 1, 3, 1).map(each => each.cells()[0]) == ["1", "=2", "=2", "–"]
+  expect model_standings(rows, alone(0), 3, 1).map(each => each.cells()[0])
+    == ["=1", "=1", "3", "–"]
+  expect model_standings(rows, alone(1), 3, 1).map(each => each.cells()[0])
+    == ["1", "=2", "=2", "–"]
   check_charts(rows, 3, 1)
 }
 
 // The random jams above are too small for any range to go unmarked.
-test "jams with about 10 votes for each entry match the model" (seed: Int) with scenarios {
-  var rng = random.new(seed), rows = List<Row>()
+fn busy_rows(edit rng: random.Rng) -> List<Row> {
+  var rows = List<Row>()
   for voter in 0..12 {
     for entry in 0..4 {
       rows.push(Row { voter, entry, minute: 0, answers: random_answers(8, edit rng) })
     }
   }
 
+  rows
+}
+
+test "jams with about 10 votes for each entry match the model" (seed: Int) with scenarios {
+  var rng = random.new(seed)
+  rows = busy_rows(edit rng)
   min_votes = 1 + rng.below(12)
   check_standings(rows, min_votes, seed)
   check_charts(rows, min_votes, seed)
+}
+
+test "an overall's table and chart match the model" (seed: Int) with scenarios {
+  var rng = random.new(seed)
+  rows = if rng.below(4) == 0 { busy_rows(edit rng) } else { random_rows(seed, rng.below(40)) }
+  min_votes = 1 + rng.below(3)
+  check_standings(rows, min_votes, seed, random_overall(seed))
+  check_charts(rows, min_votes, seed, random_overall(seed))
+}
+
+// A's fun makes up for its art, so it ties with b. Voter 6 alone answers the theme, so some
+// resamples draw none, and voter 7 answers nothing, so is never drawn.
+test "an overall tie and a category with one voter match the model" (seed: Int) with scenarios {
+  var rows: List<Row> = [Row { voter: 7, entry: 3, minute: 0, answers: [none, none, none] }]
+  for entry, (fun, art) in [(5, 1), (4, 3), (2, 2)] {
+    rows.push(Row { voter: 4, entry, minute: 0, answers: [fun, none, none] })
+    rows.push(Row { voter: 5, entry, minute: 0, answers: [none, art, none] })
+    rows.push(Row { voter: 6, entry, minute: 0, answers: [none, none, 3] })
+  }
+
+  overall = alone(2) + [Listed { question: 0, weight: 2 }] + alone(1)
+  expect model_standings(rows, overall, 1, seed).map(each => each.cells()[0])
+    == ["=1", "=1", "3", "–"]
+  check_standings(rows, 1, seed, overall)
+  check_charts(rows, 1, seed, overall)
+}
+
+// The rest compare runs with each other, and not with the model.
+fn table_in(printed: Str, title: Str) -> Text {
+  found = printed.split_text("\n\n").first_where(table => table.starts_with("{title} ("))
+  (found else panic("the table is missing")).trim_end()
+}
+
+test "a category is the same in any company, and as an overall of one" (seed: Int) with scenarios {
+  var rng = random.new(seed)
+  rows = random_rows(seed, rng.below(60))
+  asked = random_overall(seed).map(item => questions[item.question])
+  only = asked[rng.below(asked.size)]
+  options = "--categories {asked.join(",")} --overall {only}={1 + rng.below(100)} -o other"
+  with_run(rows, 2, seed, [], usual => {
+    printed =
+      run_command("b e --pull 2 --resamples 20 --min-votes 2 --seed={seed} {options}").stdout
+    for title in asked {
+      file = "{title.lower_ascii()}.svg"
+      expect table_in(printed, title) == table_in(usual, title)
+      expect read_file("other/{file}") == read_file("charts/{file}")
+    }
+
+    expect table_in(printed, "Overall").lines()[1..] == table_in(usual, only).lines()[1..]
+  })
 }

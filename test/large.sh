@@ -22,12 +22,26 @@ header=voter,entry,time,fun,art,theme
 { echo $header; cat rows; } > forward.csv
 { echo $header; sed -n '=;p' rows | paste - - | sort -rn | cut -f2; } > backward.csv
 
-"$PROGRAM" forward.csv entries.csv --seed 9 -o forward > forward.txt
-"$PROGRAM" backward.csv entries.csv --seed 9 -o backward > backward.txt
+"$PROGRAM" forward.csv entries.csv --seed 9 --overall theme,fun=3 -o forward > forward.txt
+"$PROGRAM" backward.csv entries.csv --seed 9 --overall theme,fun=3 -o backward > backward.txt
 cmp forward.txt backward.txt
 diff -r forward backward
 
 grep -qF "100,000 ballots: 98,000 counted, 0 replaced by a later one, 2,000 for the" forward.txt
-for category in fun art theme; do
+for category in fun art theme overall; do
   test "$(grep -c '<circle' forward/$category.svg)" = 2000
 done
+
+# Ten categories at the largest pull and weights need scores of some 400 bits. Each holds the fun
+# ratings, so their overall has to have one category's rows, with the same ties and ranges.
+categories=a,b,c,d,e,f,g,h,i,j
+{
+  echo voter,entry,time,$categories
+  awk -F, -v OFS=, '{ print $1, $2, $3, $4, $4, $4, $4, $4, $4, $4, $4, $4, $4 }' rows
+} > ten.csv
+"$PROGRAM" ten.csv entries.csv --pull 1000000 --resamples 100 --categories $categories \
+  --overall a=100,b=99,c=98,d=97,e=96,f=95,g=94,h=93,i=92,j=91 > ten.txt
+sed -n '/^j (/,/^$/p' ten.txt | grep Game > category.txt
+sed -n '/^Overall (/,$p' ten.txt | grep Game > overall.txt
+test "$(grep -c Game overall.txt)" = 2000
+cmp category.txt overall.txt
