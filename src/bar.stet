@@ -23,16 +23,17 @@ pub fn edges(votes: Blend) -> [Int; 6] {
     (width - 2) * whole < part * reach < (width + 2) * whole and (part > 0 or width == 0)
   }
 
-  // The five shares have the same denominator.
-  neutral = votes.share(3)
+  [ones, twos, neutral, fours, fives] = votes.shares()
   total = neutral.denominator
 
   // Both sides are measured outward, in halves, so that they round alike.
   to_3 = neutral.numerator
-  to_2 = to_3.add(votes.share(2).numerator.mul_int(2))
-  to_1 = to_2.add(votes.share(1).numerator.mul_int(2))
-  to_4 = to_3.add(votes.share(4).numerator.mul_int(2))
-  to_5 = to_4.add(votes.share(5).numerator.mul_int(2))
+  to_2 = to_3.add(twos.numerator.mul_int(2))
+  to_1 = to_2.add(ones.numerator.mul_int(2))
+  to_4 = to_3.add(fours.numerator.mul_int(2))
+  to_5 = to_4.add(fives.numerator.mul_int(2))
+  prove 0 <= to_3.value() <= to_2.value() <= to_1.value() <= 2 * total.value()
+  prove to_3.value() <= to_4.value() <= to_5.value() <= 2 * total.value()
   [
     -distance(to_1, total),
     -distance(to_2, total),
@@ -44,6 +45,12 @@ pub fn edges(votes: Blend) -> [Int; 6] {
 }
 
 fn distance(halves: Integer, total: Integer) -> Int {
+  claim if total.value() > 0 {
+    result * total.value() <= halves.value() * (reach / 2) < (result + 1) * total.value()
+  }
+
+  claim if 0 <= halves.value() <= 2 * total.value() { 0 <= result <= reach }
+
   halves.mul_int(reach / 2).div_rem_floor(total)?.quotient.to_int()
     else panic("a share is from 0 to 1")
 }

@@ -49,6 +49,29 @@ pub fn Blend.share(self, rating: Rating) -> Mean {
   Mean(@parts.map(part => part.per_vote(part.tally.count(rating))))
 }
 
+// The shares of all five ratings, which make up a whole.
+pub fn Blend.shares(self) -> [Mean; 5] {
+  require @votes() > 0
+
+  claim every rating: Rating { result[rating - 1] == @share(rating) }
+  claim every share in result {
+    share.numerator.value() >= 0 and share.denominator.value() == result[2].denominator.value()
+  }
+
+  claim result.sum(share => share.numerator.value()) == result[2].denominator.value()
+
+  all = [@share(1), @share(2), @share(3), @share(4), @share(5)]
+  prove every share in all {
+    share.numerator.value() >= 0 and share.denominator.value() == all[2].denominator.value()
+  } by {
+    weighted.keeps_sign(share.terms)
+    weighted.same_bottom(share.terms, all[2].terms)
+  }
+
+  proof weighted.make_a_whole(all[0].terms, all[1].terms, all[2].terms, all[3].terms, all[4].terms)
+  all
+}
+
 fn Part.per_vote(self, amount: Int) -> Term {
   Term { weight: @weight, value: Fraction { numerator: amount, denominator: @tally.votes() } }
 }

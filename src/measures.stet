@@ -112,9 +112,10 @@ pub fn measure(
   }
 
   tallies = criteria.map(criterion => tally.tallies(counted, criterion.category, entry_count))
-  polls = List.filled_by(criteria.size, at => {
-    Poll { weight: criteria[at].weight, totals: tallies[at].map(each => each.totals()) }
-  })
+  polls = List.filled_by(criteria.size, at => poll_of(criteria[at], tallies[at]))
+  prove every at, poll in polls { is_poll_of(poll, counted, criteria[at].category) } by {
+    tally.totals_match_ballots(counted, criteria[at].category, tallies[at], poll.totals)
+  }
 
   ranks = ranking.ranks(polls, entry_count, rules)
   ranges = plausible_places(counted, criteria, ranks, rules.pull, plan)
@@ -124,6 +125,22 @@ pub fn measure(
     ranks,
     ranges,
   }
+}
+
+spec fn is_poll_of(poll: Poll, counted: [Ballot], category: Category) -> Bool {
+  poll.totals.sum(own => own.votes) == votes_in(counted, category)
+    and poll.totals.sum(own => own.stars) == stars_in(counted, category)
+    and every entry, own in poll.totals {
+      own.votes == votes_in(cast_for(counted, entry), category)
+        and own.stars == stars_in(cast_for(counted, entry), category)
+    }
+}
+
+fn poll_of(criterion: Criterion, tallies: [Tally]) -> Poll {
+  claim result.weight == criterion.weight and result.totals.size == tallies.size
+  claim every entry, own in tallies { own.adds_up_to(result.totals[entry]) }
+
+  Poll { weight: criterion.weight, totals: tallies.map(each => each.totals()) }
 }
 
 fn blend_of(criteria: [Criterion], tallies: [List<Tally>], entry: Size) -> Blend {

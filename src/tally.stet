@@ -98,8 +98,26 @@ proof fn split_by_rating(ballots: [Ballot], category: Category, entry: Int) {
   claim stars_in(cast_for(ballots, entry), category) == range_list(1, 6)
     .sum(rating => rating * ballots.count(b => b.entry == entry and b.rating(category) == rating))
 
+  split_five_ways(ballots, category, entry)
+}
+
+spec fn times_given(ballots: [Ballot], category: Category, entry: Int, rating: Int) -> Int {
+  ballots.count(b => b.entry == entry and b.rating(category) == rating)
+}
+
+// The induction is much quicker with the five ratings written out.
+proof fn split_five_ways(ballots: [Ballot], category: Category, entry: Int) {
+  spec ones = times_given(ballots, category, entry, 1)
+  spec twos = times_given(ballots, category, entry, 2)
+  spec threes = times_given(ballots, category, entry, 3)
+  spec fours = times_given(ballots, category, entry, 4)
+  spec fives = times_given(ballots, category, entry, 5)
+  claim votes_in(cast_for(ballots, entry), category) == ones + twos + threes + fours + fives
+  claim stars_in(cast_for(ballots, entry), category)
+    == ones + 2 * twos + 3 * threes + 4 * fours + 5 * fives
+
   if ballots.size > 0 {
-    split_by_rating(ballots[..ballots.size - 1], category, entry)
+    split_five_ways(ballots[..ballots.size - 1], category, entry)
   }
 }
 

@@ -1,6 +1,7 @@
 // The exact weighted mean of some fractions. Its denominator is the product of theirs, which takes
 // hundreds of bits for ten scores.
 import big { Integer }
+import ./categories { max_categories }
 import ./score { Fraction, Ratio, Thousandths }
 
 pub type Weight = Int where 1 <= it <= 100
@@ -22,17 +23,21 @@ pub spec fn sum_bottom(terms: [Term]) -> Int {
   sum_bottom(terms[..terms.size - 1]) * last.value.denominator
 }
 
+// Each of up to ten categories adds at most one 64-bit limb, and so do all of their weights. The
+// proofs need a bound to know that two means can always be compared.
+type Wide = Integer where it.magnitude.limbs.size <= max_categories + 1
+
 pub type Mean {
   pub readonly terms: List<Term>,
-  pub readonly numerator: Integer,
-  pub readonly denominator: Integer,
+  pub readonly numerator: Wide,
+  pub readonly denominator: Wide,
 }
   claim @numerator.value() == sum_top(@terms)
   claim @denominator.value() == sum_bottom(@terms) * @terms.sum(term => term.weight)
   claim @denominator.value() >= 1
 
 pub fn Mean.new(take terms: List<Term>) -> Mean {
-  require terms.size > 0
+  require 1 <= terms.size <= max_categories
 
   claim result.terms == old terms
 
@@ -67,4 +72,69 @@ pub fn Mean.percent(self) -> Percent { Percent.units(@thousandths()) }
 fn Mean.thousandths(self) -> Int {
   @numerator.mul_int(1000).div_rounded(@denominator, :half_up)?.to_int()
     else panic("a mean is at most 5")
+}
+
+// If five values make up a whole in each term, then so do their five means.
+pub proof fn make_a_whole(a: [Term], b: [Term], c: [Term], d: [Term], e: [Term]) {
+  require is_like(a, c), is_like(b, c), is_like(d, c), is_like(e, c)
+  require every at, term in c {
+    a[at].value.numerator
+        + b[at].value.numerator
+        + term.value.numerator
+        + d[at].value.numerator
+        + e[at].value.numerator
+      == term.value.denominator
+  }
+
+  claim sum_top(a) + sum_top(b) + sum_top(c) + sum_top(d) + sum_top(e)
+    == sum_bottom(c) * c.sum(term => term.weight)
+
+  same_bottom(a, c)
+  same_bottom(b, c)
+  same_bottom(d, c)
+  same_bottom(e, c)
+  if c.size > 0 {
+    spec n = c.size - 1
+    make_a_whole(a[..n], b[..n], c[..n], d[..n], e[..n])
+    same_bottom(a[..n], c[..n])
+    same_bottom(b[..n], c[..n])
+    same_bottom(d[..n], c[..n])
+    same_bottom(e[..n], c[..n])
+
+    spec below = sum_bottom(c[..n])
+    spec weight = c[n].weight
+    spec whole = c[n].value.denominator
+    prove sum_top(a) == sum_top(a[..n]) * whole + weight * a[n].value.numerator * below
+    prove sum_top(b) == sum_top(b[..n]) * whole + weight * b[n].value.numerator * below
+    prove sum_top(c) == sum_top(c[..n]) * whole + weight * c[n].value.numerator * below
+    prove sum_top(d) == sum_top(d[..n]) * whole + weight * d[n].value.numerator * below
+    prove sum_top(e) == sum_top(e[..n]) * whole + weight * e[n].value.numerator * below
+    prove sum_bottom(c) == below * whole
+    prove c.sum(term => term.weight) == c[..n].sum(term => term.weight) + weight
+    prove sum_top(a) + sum_top(b) + sum_top(c) + sum_top(d) + sum_top(e)
+      == below * c[..n].sum(term => term.weight) * whole + weight * whole * below
+  }
+}
+
+// They differ only in their numerators.
+pub spec fn is_like(a: [Term], b: [Term]) -> Bool {
+  a.size == b.size and every at, term in a {
+    term.weight == b[at].weight and term.value.denominator == b[at].value.denominator
+  }
+}
+
+pub proof fn same_bottom(a: [Term], b: [Term]) {
+  require is_like(a, b)
+  claim sum_bottom(a) == sum_bottom(b)
+  claim a.sum(term => term.weight) == b.sum(term => term.weight)
+
+  if a.size > 0 { same_bottom(a[..a.size - 1], b[..b.size - 1]) }
+}
+
+pub proof fn keeps_sign(terms: [Term]) {
+  require every term in terms { term.value.numerator >= 0 }
+  claim sum_top(terms) >= 0
+  claim (sum_top(terms) == 0) == every term in terms { term.value.numerator == 0 }
+
+  if terms.size > 0 { keeps_sign(terms[..terms.size - 1]) }
 }
