@@ -9,7 +9,25 @@ pub data Poll { weight: Weight, totals: List<Totals> }
 
 pub data Rank { score: Mean, place: Int }
 
+// A resample may draw none of a category's voters. Any score will do then, as all entries get it.
+const unpolled_score = Fraction { numerator: 3, denominator: 1 }
+
 pub spec fn ranked_count(all: [Rank?]) -> Int { all.count(rank => rank is not none) }
+
+// It's the weighted mean of the entry's scores in these polls.
+pub spec fn is_score_in(mean: Mean, polls: [Poll], entry: Int, pull: Pull) -> Bool {
+  mean.terms.size == polls.size and every at, poll in polls {
+    mean.terms[at].weight == poll.weight and poll.gives(mean.terms[at].value, entry, pull)
+  }
+}
+
+pub spec fn Poll.gives(self, value: Fraction, entry: Int, pull: Pull) -> Bool {
+  votes = @totals.sum(own => own.votes)
+  if votes == 0 { return value == unpolled_score }
+  own = @totals.get(entry) else return false
+  value.numerator == own.stars * votes + pull * @totals.sum(each => each.stars)
+    and value.denominator == (own.votes + pull) * votes
+}
 
 // Returns each entry's rank, or none if it has too few votes in any of the polls.
 pub fn ranks(polls: [Poll], entry_count: Size, rules: Rules) -> List<Rank?> {
@@ -21,13 +39,7 @@ pub fn ranks(polls: [Poll], entry_count: Size, rules: Rules) -> List<Rank?> {
   }
 
   claim every entry, rank in result {
-    if rank is some(mine) {
-      mine.score.terms.size == polls.size and every at, poll in polls {
-        mine.score.terms[at].weight == poll.weight
-          and mine.score.terms[at].value
-            == score.adjusted(poll.totals[entry], overall(poll.totals), rules.pull)
-      }
-    }
+    if rank is some(mine) { is_score_in(mine.score, polls, entry, rules.pull) }
   }
 
   claim every rank in result {
@@ -60,6 +72,15 @@ pub fn places_of(polls: [Poll], is_ranked: [Bool], pull: Pull) -> List<Int?> {
     if found is some(place) { 1 <= place <= is_ranked.count(is_in => is_in) }
   }
 
+  claim if weighted_scores(polls, is_ranked, pull) returns means {
+    every entry, mean in means {
+      if mean is some(mine) {
+        result[entry] is some(place)
+          and place == 1 + means.count(other => other is some(theirs) and theirs.is_above(mine))
+      }
+    }
+  }
+
   // The mean of one score is that score, so a single poll is spared the big integers.
   [only] = polls else return score.places(weighted_scores(polls, is_ranked, pull))
   everyone = overall(only.totals)
@@ -67,10 +88,52 @@ pub fn places_of(polls: [Poll], is_ranked: [Bool], pull: Pull) -> List<Int?> {
     if is_ranked[entry] { score_of(only.totals[entry], everyone, pull) } else { none }
   })
 
+  prove every entry, found in scores {
+    if found is some(own) and weighted_scores(polls, is_ranked, pull) returns means {
+      means[entry] is some(mine)
+        and means.count(other => other is some(theirs) and theirs.is_above(mine))
+          == scores.count(other => other is some(theirs) and theirs.is_above(own))
+    }
+  } by {
+    if found is some(own)
+        and weighted_scores(polls, is_ranked, pull) returns means
+        and means[entry] is some(mine) {
+      same_rivals_alone(means, scores, mine, own)
+    }
+  }
+
   score.places(scores)
 }
 
+proof fn same_rivals_alone(means: [Mean?], scores: [Fraction?], mine: Mean, own: Fraction) {
+  require mine.is_only(own), means.size == scores.size
+  require every at, mean in means {
+    if mean is some(theirs) {
+      scores[at] is some(value) and theirs.is_only(value)
+    } else {
+      scores[at] is none
+    }
+  }
+
+  claim means.count(other => other is some(theirs) and theirs.is_above(mine))
+    == scores.count(other => other is some(theirs) and theirs.is_above(own))
+
+  if means.size > 0 {
+    spec last = means.size - 1
+    same_rivals_alone(means[..last], scores[..last], mine, own)
+    if means[last] is some(theirs) and scores[last] is some(value) {
+      weighted.one_value_keeps_order(theirs, value, mine, own)
+    }
+  }
+}
+
 fn weighted_scores(polls: [Poll], is_ranked: [Bool], pull: Pull) -> List<Mean?> {
+  claim result.size == is_ranked.size
+  claim every entry, mean in result { (mean is not none) == is_ranked[entry] }
+  claim every entry, mean in result {
+    if mean is some(mine) { is_score_in(mine, polls, entry, pull) }
+  }
+
   everyone = polls.map(poll => overall(poll.totals))
   List.filled_by(is_ranked.size, entry => {
     if is_ranked[entry] { weighted_score(polls, everyone, entry, pull) } else { none }
@@ -83,9 +146,8 @@ fn weighted_score(polls: [Poll], everyone: [Totals], entry: Size, pull: Pull) ->
   }))
 }
 
-// A resample may draw none of a category's voters. Any score will do then, as all entries get it.
 fn score_of(own: Totals, everyone: Totals, pull: Pull) -> Fraction {
-  if everyone.votes == 0 { return Fraction { numerator: 3, denominator: 1 } }
+  if everyone.votes == 0 { return unpolled_score }
   score.adjusted(own, everyone, pull)
 }
 

@@ -98,7 +98,7 @@ pub proof fn support_counts(few: Totals, many: Totals, overall: Totals, pull: Pu
   proof same_sign(gap * overall.votes, 1, gap, overall.votes)
 }
 
-proof fn same_sign(a: Int, a_factor: Int, b: Int, b_factor: Int) {
+pub proof fn same_sign(a: Int, a_factor: Int, b: Int, b_factor: Int) {
   require a_factor > 0, b_factor > 0, a * a_factor == b * b_factor
   claim (a > 0) == (b > 0) and (a < 0) == (b < 0)
 }

@@ -74,6 +74,28 @@ fn Mean.thousandths(self) -> Int {
     else panic("a mean is at most 5")
 }
 
+pub spec fn Mean.is_only(self, value: Fraction) -> Bool {
+  @terms.size == 1 and @terms[0].value == value
+}
+
+// The mean of one value is that value, whatever its weight.
+pub proof fn one_value_is_kept(mean: Mean, value: Fraction) {
+  require mean.is_only(value)
+  claim mean.top() == mean.terms[0].weight * value.numerator
+  claim mean.bottom() == mean.terms[0].weight * value.denominator
+}
+
+pub proof fn one_value_keeps_order(a: Mean, a_value: Fraction, b: Mean, b_value: Fraction) {
+  require a.is_only(a_value), b.is_only(b_value)
+  claim a.is_above(b) == a_value.is_above(b_value)
+
+  one_value_is_kept(a, a_value)
+  one_value_is_kept(b, b_value)
+  spec lead = a_value.numerator * b_value.denominator - b_value.numerator * a_value.denominator
+  spec gap = a.top() * b.bottom() - b.top() * a.bottom()
+  score.same_sign(gap, 1, lead, a.terms[0].weight * b.terms[0].weight)
+}
+
 // If five values make up a whole in each term, then so do their five means.
 pub proof fn make_a_whole(a: [Term], b: [Term], c: [Term], d: [Term], e: [Term]) {
   require is_like(a, c), is_like(b, c), is_like(d, c), is_like(e, c)
