@@ -98,38 +98,51 @@ A million ballots for 10,000 entries took 7 seconds and 270 MB on four cores. Me
 Proved, for every input, of each run that finishes:
 - A ballot counts exactly when it's the voter's latest for that entry and isn't for their own team,
   so nobody is counted twice (src/screening.stet). The command ranks just those ballots, with the
-  options that were read (src/main.stet).
-- In a category's results (src/results.stet):
+  minimum, pull, seed and number of resamples that were read (src/main.stet).
+- No two categories share a column, and the overall lists only those categories, each at most once
+  (src/categories.stet).
+- In a category's results, and in the overall's (src/results.stet):
   - Every entry has exactly one row. No two entries have the same title (src/input.stet).
   - A row's count of each rating is the number of counted ballots that gave it to that entry, so a
     skip is in none of them.
-  - The overall mean is that of all the counted answers, and a score is the formula above, applied
-    to that entry's counted answers.
-  - An entry is ranked exactly when it has the minimum of votes. Its place is one more than the
-    number of ranked entries that scored higher, so exact ties share a place, and nothing else does.
+  - A category's overall mean is that of all its counted answers, and a score is the formula above,
+    applied to that entry's counted answers. An overall score is the exact weighted mean of those.
+  - An entry is ranked exactly when it has the minimum of votes, in every listed category for the
+    overall. Its place is one more than the number of ranked entries that scored higher, so exact
+    ties share a place, and nothing else does.
   - The ranked rows are in order of place, and `=` marks exactly the places that are shared.
   - A row's plausible range is its own entry's, holds its place, and lies between 1 and the number
     of ranked entries.
-  - A range's label ends with `*` exactly when its row has fewer than 10 votes, and there's a note
-    to explain that exactly when there's such a row. Showing them is only tested.
+  - A range's label ends with `*` exactly when its row has fewer than 10 votes, in any listed category
+    for the overall, and there's a note to explain that exactly when there's such a row. Showing them
+    is only tested.
+- Given a resample's totals, its places follow the exact weighted scores (src/ranking.stet).
 - Given an entry's places in the resamples, its range leaves out at most 5% of them at each end, and
   is no wider than that and its real place call for (src/resampling.stet).
 - A score lies between the entry's average and the mean. Of two equal averages above the mean, the
   one with more votes wins (src/score.stet).
+- Whatever the weights, an entry that scores no lower than another in any listed category isn't
+  behind it overall, and is ahead if it scores higher in one. So an overall of one category orders the
+  entries as that category does (src/weighted.stet).
 - In a bar's layout, neutral votes are centered, low ones are to their left and high ones to their
-  right, and each part is within 0.02 pixels of its share (src/bar.stet).
+  right, and each part is within 0.02 pixels of its share, or overall of the weighted mean of its
+  shares (src/bar.stet).
 
 The proofs start from the ballots as they were read, and stop at the results and the bar's layout.
 These are only tested:
 - Reading the options and the files, splitting teams and matching names, which decides who is the
-  same voter, who is on a team and who is named in a warning.
-- Drawing the voters for a resample and ranking by their votes, and that the same ballots and seed
+  same voter, who is on a team and who is named in a warning. That includes which lists of categories
+  and weights are refused, and that each table is given the ones that were asked for.
+- Drawing the voters for a resample and adding up their votes, and that the same ballots and seed
   give the same output.
+- That a category's table and chart don't depend on the other categories, and that an overall of one
+  category has exactly its rows, ranges included.
 - Listing tied and unranked entries by title.
 - Rounding, and turning the results into text and SVG. On random jams, src/model.tests compares a
   plain model with all of the printed standings, and with the bars, places, scores, ranges and mean
   that it reads back from each saved chart.
-- That a long title ends before the bars, against widths that were measured in one browser.
+- That a long title ends before the bars, against widths that were measured in one browser, and
+  that a chart's own title and weights fit on it.
 - Saving, including that each chart is whole after a crash or a disk fault.
 
 Overflow and indexes are checked at run time. Nothing proves that a run can't stop at such a check.

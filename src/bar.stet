@@ -20,7 +20,8 @@ pub fn edges(votes: Blend) -> [Int; 6] {
     spec width = result[rating] - result[rating - 1]
     spec part = votes.share(rating).numerator.value()
     spec whole = votes.share(rating).denominator.value()
-    (width - 2) * whole < part * reach < (width + 2) * whole and (part > 0 or width == 0)
+    (width - 2) * whole < part * reach < (width + 2) * whole
+      and (votes.parts.any(each => each.tally.counts[rating - 1] > 0) or width == 0)
   }
 
   [ones, twos, neutral, fours, fives] = votes.shares()

@@ -46,6 +46,11 @@ pub fn Blend.share(self, rating: Rating) -> Mean {
       and result.terms[at].value.denominator == part.tally.counts.sum()
   }
 
+  claim (result.numerator.value() == 0)
+      == every part in @parts { part.tally.counts[rating - 1] == 0 } by {
+    weighted.keeps_sign(result.terms)
+  }
+
   Mean(@parts.map(part => part.per_vote(part.tally.count(rating))))
 }
 

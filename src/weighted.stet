@@ -96,6 +96,55 @@ pub proof fn one_value_keeps_order(a: Mean, a_value: Fraction, b: Mean, b_value:
   score.same_sign(gap, 1, lead, a.terms[0].weight * b.terms[0].weight)
 }
 
+// Whatever the weights, an entry that's behind in no category isn't behind overall, and it's ahead
+// if it leads in any.
+pub proof fn no_worse_is_never_behind(mine: Mean, theirs: Mean) {
+  require is_no_worse(mine.terms, theirs.terms)
+  claim not theirs.is_above(mine)
+  claim mine.is_above(theirs) == leads_in_any(mine.terms, theirs.terms)
+
+  sums_keep_order(mine.terms, theirs.terms)
+  spec lead =
+    sum_top(mine.terms) * sum_bottom(theirs.terms) - sum_top(theirs.terms) * sum_bottom(mine.terms)
+  spec gap = mine.top() * theirs.bottom() - theirs.top() * mine.bottom()
+  score.same_sign(gap, 1, lead, mine.terms.sum(term => term.weight))
+}
+
+pub spec fn is_no_worse(a: [Term], b: [Term]) -> Bool {
+  a.size == b.size and every at, term in a {
+    term.weight == b[at].weight and not b[at].value.is_above(term.value)
+  }
+}
+
+pub spec fn leads_in_any(a: [Term], b: [Term]) -> Bool {
+  a.size == b.size and any at, term in a { term.value.is_above(b[at].value) }
+}
+
+proof fn sums_keep_order(a: [Term], b: [Term]) {
+  require is_no_worse(a, b)
+  claim a.sum(term => term.weight) == b.sum(term => term.weight)
+  claim sum_top(a) * sum_bottom(b) >= sum_top(b) * sum_bottom(a)
+  claim (sum_top(a) * sum_bottom(b) > sum_top(b) * sum_bottom(a)) == leads_in_any(a, b)
+
+  if a.size > 0 {
+    spec n = a.size - 1
+    sums_keep_order(a[..n], b[..n])
+
+    // The whole lead is positive multiples of the earlier terms' lead and the last one's.
+    spec x = a[n].value
+    spec y = b[n].value
+    spec earlier = sum_top(a[..n]) * sum_bottom(b[..n]) - sum_top(b[..n]) * sum_bottom(a[..n])
+    spec last = x.numerator * y.denominator - y.numerator * x.denominator
+    spec earlier_factor = x.denominator * y.denominator
+    spec last_factor = a[n].weight * sum_bottom(a[..n]) * sum_bottom(b[..n])
+    prove sum_top(a) * sum_bottom(b) - sum_top(b) * sum_bottom(a)
+      == earlier * earlier_factor + last * last_factor
+    score.same_sign(earlier * earlier_factor, 1, earlier, earlier_factor)
+    score.same_sign(last * last_factor, 1, last, last_factor)
+    prove leads_in_any(a, b) == (leads_in_any(a[..n], b[..n]) or last > 0)
+  }
+}
+
 // If five values make up a whole in each term, then so do their five means.
 pub proof fn make_a_whole(a: [Term], b: [Term], c: [Term], d: [Term], e: [Term]) {
   require is_like(a, c), is_like(b, c), is_like(d, c), is_like(e, c)
