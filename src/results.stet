@@ -254,6 +254,7 @@ proof fn has_no_more_rivals(all: [Ranked], better: Ranked, worse: Ranked) {
     <= all.count(other => other.score.is_above(worse.score))
 
   if all.last() is some(last) {
+    // This is the rule for one rival, which the induction adds up.
     score.stays_above(last.score, better.score, worse.score)
     has_no_more_rivals(all[..all.size - 1], better, worse)
   }

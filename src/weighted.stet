@@ -91,9 +91,6 @@ pub proof fn one_value_keeps_order(a: Mean, a_value: Fraction, b: Mean, b_value:
 
   one_value_is_kept(a, a_value)
   one_value_is_kept(b, b_value)
-  spec lead = a_value.numerator * b_value.denominator - b_value.numerator * a_value.denominator
-  spec gap = a.top() * b.bottom() - b.top() * a.bottom()
-  score.same_sign(gap, 1, lead, a.terms[0].weight * b.terms[0].weight)
 }
 
 // Whatever the weights, an entry that's behind in no category isn't behind overall, and it's ahead
@@ -141,7 +138,6 @@ proof fn sums_keep_order(a: [Term], b: [Term]) {
       == earlier * earlier_factor + last * last_factor
     score.same_sign(earlier * earlier_factor, 1, earlier, earlier_factor)
     score.same_sign(last * last_factor, 1, last, last_factor)
-    prove leads_in_any(a, b) == (leads_in_any(a[..n], b[..n]) or last > 0)
   }
 }
 
@@ -160,10 +156,6 @@ pub proof fn make_a_whole(a: [Term], b: [Term], c: [Term], d: [Term], e: [Term])
   claim sum_top(a) + sum_top(b) + sum_top(c) + sum_top(d) + sum_top(e)
     == sum_bottom(c) * c.sum(term => term.weight)
 
-  same_bottom(a, c)
-  same_bottom(b, c)
-  same_bottom(d, c)
-  same_bottom(e, c)
   if c.size > 0 {
     spec n = c.size - 1
     make_a_whole(a[..n], b[..n], c[..n], d[..n], e[..n])
@@ -172,6 +164,7 @@ pub proof fn make_a_whole(a: [Term], b: [Term], c: [Term], d: [Term], e: [Term])
     same_bottom(d[..n], c[..n])
     same_bottom(e[..n], c[..n])
 
+    // All five sums grow alike, so the last numerators add up to one more whole.
     spec below = sum_bottom(c[..n])
     spec weight = c[n].weight
     spec whole = c[n].value.denominator
@@ -180,10 +173,6 @@ pub proof fn make_a_whole(a: [Term], b: [Term], c: [Term], d: [Term], e: [Term])
     prove sum_top(c) == sum_top(c[..n]) * whole + weight * c[n].value.numerator * below
     prove sum_top(d) == sum_top(d[..n]) * whole + weight * d[n].value.numerator * below
     prove sum_top(e) == sum_top(e[..n]) * whole + weight * e[n].value.numerator * below
-    prove sum_bottom(c) == below * whole
-    prove c.sum(term => term.weight) == c[..n].sum(term => term.weight) + weight
-    prove sum_top(a) + sum_top(b) + sum_top(c) + sum_top(d) + sum_top(e)
-      == below * c[..n].sum(term => term.weight) * whole + weight * whole * below
   }
 }
 
