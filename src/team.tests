@@ -16,6 +16,8 @@ test "a name with a joiner is on the team whole, and so is each of its parts" {
   expect is_on("R&D;Sandy;And;and Cy;Di &", each("r&d", "R", "D", "and", "And Cy", "Cy", "Di &"))
 }
 
+expect is_on("Sandy and R&D", "R&D")
+
 test "a voter's name is never split, or matched to part of a word" {
   expect not is_on("R&D;Sandy;Co", each("Sandy & Co", "R&D&Co", "D&R", "R and D", "S", "y", "&"))
 }

@@ -31,3 +31,9 @@ test "means of ten values that differ in the 40th decimal aren't tied" {
   higher = mean_of(rest + [(1, 1, n - 1), (1, 1, n + 1)])
   expect places<Mean>([lower, higher, none, lower]) == [2, 1, none, 2]
 }
+
+test "ten of the largest fractions, at the largest weight, fit in a mean" {
+  most = Int.max_value()
+  widest = mean_of(List<(Weight, Int, Positive)>.filled(10, (100, most / 100, most)))
+  expect widest.rounded() == 0.01 and widest.is_above(mean_of([(1, 0, 1)]))
+}
