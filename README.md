@@ -91,8 +91,9 @@ if there's no `=`. It can't be used with a category called Overall. Over the lis
 - Each part of a bar is the weighted mean of that rating's shares, however many voted in each.
 
 ### Size
-A million ballots for 10,000 entries took 7 seconds and 270 MB on four cores. Memory grows by about
-16 bytes for each entry in each resample.
+A million ballots for 10,000 entries took 7 seconds and 270 MB on four cores. With ten categories
+and an overall of them all, they took 55 seconds and 410 MB. Memory grows by about 16 bytes for each
+entry in each resample.
 
 ## What's proved and what's tested
 Proved, for every input, of each run that finishes:
