@@ -1,13 +1,16 @@
 # Notes
 
 ## Open questions
-- **What should the overall chart's heading count as votes?** It adds up the Votes column, as a
-  category's does, so each entry gives its fewest. The alternative is every answer in the listed
-  categories.
+- **What should `--rename Ana=Anna` do if a team lists `Ana`?** Renaming only the ballots would let
+  her vote for her own team count, against rule 2. So Anna is on that team, whichever of her names is
+  on the ballot, and `Ana` gets no warning. The cost is that if the team's Ana is someone else, Anna
+  loses her vote for that entry. The alternative is to refuse the run.
 
 ## Rules that must always hold
-1. I get one say on each entry: my latest ballot, and no other.
-2. Nobody's vote for their own team counts, whichever of the allowed ways the team is written.
+1. I get one say on each entry: my latest ballot, and no other, among all the names that `--rename`
+   gives me.
+2. Nobody's vote for their own team counts, whichever of the allowed ways the team is written, and
+   whichever of their names in `--rename` it has.
 3. A question that I skipped is no vote at all, and never a low one.
 4. A few lucky votes weigh less than broad support: in a category, a score lies between the entry's
    own average and the overall mean, and more votes move it toward the entry's own.
@@ -24,6 +27,7 @@
 10. A category's table and chart are the same whichever other categories I ask for, with or without
     `--overall`.
 11. An overall ranking of one category has exactly that category's rows, ranges included.
+12. The order of the pairs in `--rename` never changes the standings or a chart.
 
 ## Other rules
 - A later ballot replaces the whole of an earlier one, so a skip in it withdraws the earlier answer.
@@ -46,6 +50,11 @@
 - IŞIK and Işık, or İpek and ipek, are two people, so such a voter can be counted twice, or for their
   own team.
 - A voter's name or a title with nothing visible in it is refused as blank.
+- A name in `--rename` is checked as a ballot's is, once its outer spaces and line breaks are gone.
+  It has to be UTF-8, and may begin with a dash.
+- Any ballot shows that an OLD is a voter, whether or not it counts. If several OLDs have none, the
+  message gives the first.
+- If `--rename` is given more than once, its lists are read as one.
 - A column that's needed is refused if its heading is there twice. Other headings may repeat.
 - A category's name is checked once its outer spaces, including tabs and line breaks, are gone. Its
   characters are Unicode code points, so an accent that's typed separately counts as one.
@@ -62,6 +71,7 @@
   width is a generous estimate.
 - A chart's own title and its weights are never shortened. The weights go on to more lines, and a
   chart is widened if its title or one weight still wouldn't fit.
+- The overall chart's heading adds up its Votes column, so each entry gives its fewest.
 - The overall chart's tooltips give a percentage to one decimal, with a half rounded up.
 - Bad input changes no chart, and a chart never overwrites an input. Each chart is saved whole.
 - The charts are saved one by one, so a run that's killed or fails while saving may leave older
