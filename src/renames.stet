@@ -1,0 +1,61 @@
+// The corrections to voters' names that the organizers list on the command line.
+import unicode
+import ./names { Person, person, separates_names }
+
+pub type Renames { by_old_name: Map<Person, Rename> = Map() }
+
+data Rename {
+  written: Text,  // The old name as it was typed, for messages.
+  new_name: Person,
+}
+
+pub type Problem =
+  | empty_item
+  | not_a_pair(Text)
+  | blank_name
+  | several_names(Text)
+  | repeated(Text)
+  | old_and_new(Text)
+
+Problem is Shown {
+  fn text(self) -> Text {
+    match self {
+      :empty_item => "an item is empty"
+      :not_a_pair(item) => "expected OLD=NEW, but got \"{item}\""
+      :blank_name => "a name is blank"
+      :several_names(name) => "\"{name}\" has a semicolon or a line break in it"
+      :repeated(name) => "\"{name}\" is renamed twice"
+      :old_and_new(name) => "\"{name}\" is both an old name and a new one"
+    }
+  }
+}
+
+// Reads a list such as "jon_42=Jonathan, Ana=Anna".
+pub fn parse(list: Str) -> Renames {
+  var by_old_name = Map<Person, Rename>()
+  for item in list.split(',') {
+    if unicode.trim(item).is_empty() { fail Problem.empty_item }
+    [left, right] = item.split('=').map(name => unicode.trim(name))
+      else fail Problem.not_a_pair(unicode.trim(item))
+    old_name = parse_name(left)
+    if by_old_name.has(old_name) { fail Problem.repeated(left) }
+    by_old_name[old_name] = Rename { written: left, new_name: parse_name(right) }
+  }
+
+  // With a chain such as a=b,b=c, it would matter which pair came first.
+  for _, rename in by_old_name {
+    if by_old_name.get(rename.new_name) is some(next) { fail Problem.old_and_new(next.written) }
+  }
+
+  Renames { by_old_name }
+}
+
+fn parse_name(name: Str) -> Person {
+  if name.chars.any(separates_names) { fail Problem.several_names(name) }
+  person(name) else fail Problem.blank_name
+}
+
+// Returns whose ballots those under this name are.
+pub fn Renames.corrected(self, name: Person) -> Person {
+  if @by_old_name.get(name) is some(rename) { rename.new_name } else { name }
+}

@@ -1,0 +1,47 @@
+import ./input
+
+fn corrected(list: Str, name: Str) -> Text {
+  Str(parse(list).corrected(person(name) else panic("the name is blank")))
+}
+
+test "a name matches as a voter's does" {
+  list = " JO \u{a0}Ann\n=\tJo\u{200b}anne , Rene\u{301}=Bo"
+  expect corrected(list, "jo ann") == "joanne" and corrected(list, "RENÉ") == "bo"
+}
+
+test "only a whole name matches" {
+  name = each("ana maria", "an", "diana", "ana & bo", "anna")
+  expect corrected("Ana=Anna", name) == name
+}
+
+test "several old names may share a new one" {
+  expect corrected("Ana=Anna,Bo=Cy,Ann=ANNA", each("Ana", "Ann", "Anna")) == "anna"
+}
+
+test "an item is one pair" {
+  expect parse(each("", " ", "a=b,", ",a=b", "a=b, ,c=d")) fails :empty_item
+  expect parse(each("a", "a=b,c", "a=b=c", "a==b", "a=b=", "a=b;c=d")) fails :not_a_pair(_)
+}
+
+test "a name is refused exactly when a ballot would be refused for it" {
+  name =
+    each("", "x", "x & y") + each("", " ", "\u{200b}", ";", "\n", "\u{2028}", "\t") + each("", "z")
+  entries = input.read_entries("entry,team\nMoth,\n")
+  file = "voter,entry,time\n\"{name}\",Moth,2027-01-03T10:00:00Z\n"
+  list = each("{name}=a", "a={name}")
+  _ = input.read_ballots(file, entries, []) catch _ {
+    expect parse(list) fails :blank_name | :several_names(_)
+    return
+  }
+
+  expect parse(list) succeeds
+}
+
+test "an old name is listed once, even with the same new one" {
+  expect parse(each("Ana=Anna,Bo=Cy, ANA =Di", "Ana=Anna,ANA=Anna")) fails :repeated("ANA")
+}
+
+test "an old name is never a new one, wherever that is in the list" {
+  list = each("Ana=Ana", "Ana= a\u{200b}na", "Ana=Bo,Cy=ANA", "Cy=ANA,Ana=Bo", "Bo=Ana,Ana=Bo")
+  expect parse(list) fails :old_and_new("Ana")
+}
