@@ -1,5 +1,6 @@
 // The corrections to voters' names that the organizers list on the command line.
 import unicode
+import ./jam { Ballot, Entry }
 import ./names { Person, person, separates_names }
 
 pub type Renames { by_old_name: Map<Person, Rename> = Map() }
@@ -16,6 +17,7 @@ pub type Problem =
   | several_names(Text)
   | repeated(Text)
   | old_and_new(Text)
+  | no_ballot(Text)
 
 Problem is Shown {
   fn text(self) -> Text {
@@ -26,6 +28,7 @@ Problem is Shown {
       :several_names(name) => "\"{name}\" has a semicolon or a line break in it"
       :repeated(name) => "\"{name}\" is renamed twice"
       :old_and_new(name) => "\"{name}\" is both an old name and a new one"
+      :no_ballot(name) => "no ballot has the voter \"{name}\""
     }
   }
 }
@@ -58,4 +61,32 @@ fn parse_name(name: Str) -> Person {
 // Returns whose ballots those under this name are.
 pub fn Renames.corrected(self, name: Person) -> Person {
   if @by_old_name.get(name) is some(rename) { rename.new_name } else { name }
+}
+
+// Fails if an old name is on none of the ballots, since it's probably mistyped.
+pub fn Renames.correct_ballots(self, take ballots: List<Ballot>) -> List<Ballot> {
+  var found = Set<Person>()
+  for edit ballot in ballots {
+    rename = @by_old_name.get(ballot.voter) else continue
+    _ = found.add(ballot.voter)
+    ballot.voter = rename.new_name
+  }
+
+  for old_name, rename in @by_old_name {
+    if not found.has(old_name) { fail Problem.no_ballot(rename.written) }
+  }
+
+  ballots
+}
+
+// A team may list a voter by an old name. They have to be on it by their new one too, or correcting
+// their ballots would let their vote for their own team count.
+pub fn Renames.correct_teams(self, take entries: List<Entry>) -> List<Entry> {
+  for edit entry in entries {
+    for old_name, rename in @by_old_name {
+      if entry.team.has(old_name) { entry.team.add(rename.new_name) }
+    }
+  }
+
+  entries
 }

@@ -1,4 +1,6 @@
 import ./input
+import ./samples { fun }
+import ./team { Team }
 
 fn corrected(list: Str, name: Str) -> Text {
   Str(parse(list).corrected(person(name) else panic("the name is blank")))
@@ -44,4 +46,39 @@ test "an old name is listed once, even with the same new one" {
 test "an old name is never a new one, wherever that is in the list" {
   list = each("Ana=Ana", "Ana= a\u{200b}na", "Ana=Bo,Cy=ANA", "Cy=ANA,Ana=Bo", "Bo=Ana,Ana=Bo")
   expect parse(list) fails :old_and_new("Ana")
+}
+
+// Each ballot has its own time and rating.
+fn ballots_by(voters: [Str]) -> List<Ballot> {
+  var file = "voter,entry,time,fun\n"
+  for at, voter in voters { file.add("{voter},Moth,2027-01-03T10:0{at}:00Z,{1 + at}\n") }
+  input.read_ballots(file, input.read_entries("entry,team\nMoth,\n"), [fun])
+}
+
+test "a corrected ballot keeps its place and all but its voter" {
+  expect parse("Ana=Anna,jon_42=Jon")
+      .correct_ballots(ballots_by(["ana", "Anna", "JON_42", "Ana", "bo"]))
+    == ballots_by(["Anna", "Anna", "Jon", "Anna", "bo"])
+}
+
+test "the first old name that's on no ballot is reported as it was typed" {
+  expect parse("Ana=Anna, ZED =bo,Yan=bo")
+    .correct_ballots(ballots_by(["Ana", "Zed Lee", "bo"])) fails :no_ballot("ZED")
+  expect parse("Ana=Anna").correct_ballots([]) fails :no_ballot("Ana")
+}
+
+fn is_on(list: Str, team: Str, voter: Str) -> Bool {
+  entries = parse(list).correct_teams([Entry { title: "Moth", team: Team(team) }])
+  entries[0].team.has(Person(voter))
+}
+
+test "a team that lists an old name has the new one, however it's written" {
+  expect is_on("Ana=Anna", each("ANA", "Bo; Ana", "Ana&Bo", "Cy, Bo, and Ana", "Anna"), "anna")
+  expect is_on("R&D=Rita", each("R&D", "Sandy and R&D"), "rita")
+  expect is_on("Rita=R&D", "Sandy and Rita", "r&d")
+}
+
+test "nobody else joins a team" {
+  expect not is_on("Ana=Anna,Bo=Cy", each("", "Ana Maria", "Bo", "Cy"), "anna")
+  expect not is_on("Rita=R&D", "Sandy and Rita", each("r", "d", "sandy and r&d"))
 }

@@ -7,7 +7,8 @@ import ./names { Person, name_key, person, separates_names }
 
 pub type Team {
   phrases: List<Phrase>,
-  pub readonly members: Set<Person>,  // Whom it names if every joiner comes between two people.
+  // Whom it names if every joiner comes between two people, and whoever was added.
+  pub readonly members: Set<Person>,
 }
 
 pub fn Team.new(written: Str) -> Team {
@@ -23,6 +24,9 @@ pub fn Team.has(self, voter: Person) -> Bool {
   length = part_count(voter)
   length > 1 and @phrases.any(phrase => phrase.runs(length).any(run => person(run) == voter))
 }
+
+// Adds just this name, even if it has a joiner in it. `unmatched` never lists it.
+pub fn Team.add(edit self, member: Person) { _ = @members.add(member) }
 
 // Everyone who cast a ballot. A run of parts can only match a name that has as many.
 pub type Voters { by_part_count: Map<Size, Set<Person>> }
