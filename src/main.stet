@@ -8,6 +8,7 @@ import ./categories { Category, Subject, chart_file }
 import ./chart
 import ./input
 import ./ranking { Rules }
+import ./renames { Renames }
 import ./report
 import ./resampling { Plan, Resamples }
 import ./results { Results }
@@ -21,6 +22,7 @@ data Options {
   out: cli.File?,  // folder for the charts (default: charts)
   categories: Text = "Fun,Art,Theme",  // the categories to rank, with commas between them
   overall: Text?,  // also rank by these categories together, with weights, as in fun=2,art
+  rename: List<cli.AnyText>,  // correct voters' names, as in jon_42=Jonathan,Ana=Anna
   min_votes: Positive = 3,  // votes that an entry needs to be ranked in a category
   pull: Pull = 5,  // imaginary votes at the overall mean that each entry is given
   seed: Int = 1,  // chooses the resamples, and never changes a score or a place
@@ -32,7 +34,8 @@ Options is cli.Cli {
   entries as "ENTRIES",
   out as "-o --out DIR",
   categories as "--categories LIST",
-  overall as "--overall LIST"
+  overall as "--overall LIST",
+  rename as "--rename LIST"
 }
 
 type Failure = bad_input(Text) | write_failed(Text)
@@ -75,13 +78,29 @@ fn subjects_of(asked: [Category], overall: Text?) -> List<Subject> {
   subjects
 }
 
+// If the option is repeated, its lists are joined, since dropping one could change who wins.
+fn renames_of(lists: [cli.AnyText]) -> Renames {
+  if lists.is_empty() { return Renames.empty() }
+  typed = system.raw_name_bytes(lists.map(list => list.text()).join(","))
+  joined = typed.utf8() else fail Failure.bad_input("--rename: a name isn't UTF-8")
+  renames.parse(joined) catch e { fail Failure.bad_input("--rename: {e}") }
+}
+
 fn run(options: Options) {
-  // What's screened is what was read, and what's ranked is what passed, by the options given.
+  // What's screened is what was read, with its names corrected, and what's ranked is what passed,
+  // by the options given.
   claim before screening.screen(cast, listed) {
-    any input.read_entries(_) returned read { identical(listed, read) }
-      and any input.read_ballots(_, known, _) returned read {
-        cast == read and identical(listed, known)
+    any renames_of(lists) returned given {
+      lists == options.rename and any input.read_entries(_) returned read_entries {
+        identical(listed, given.correct_teams(read_entries))
+          and any input.read_ballots(_, known, _) returned read {
+            identical(known, read_entries)
+              and any Renames.correct_ballots(used, uncorrected) returned corrected {
+                identical(used, given) and uncorrected == read and cast == corrected
+              }
+          }
       }
+    }
   }
 
   claim before results.of(counted, listed, _, chosen_rules, chosen_plan) {
@@ -97,17 +116,23 @@ fn run(options: Options) {
   }
 
   subjects = subjects_of(asked, options.overall)
+  corrections = renames_of(options.rename)
   entries_text = read_text(options.entries)
-  entries = input.read_entries(entries_text) catch e {
+  written_entries = input.read_entries(entries_text) catch e {
     fail Failure.bad_input("{options.entries.text()}: {e}")
   }
 
   ballots_text = read_text(options.ballots)
-  ballots = input.read_ballots(ballots_text, entries, asked) catch e {
+  written_ballots = input.read_ballots(ballots_text, written_entries, asked) catch e {
     fail Failure.bad_input("{options.ballots.text()}: {e}")
   }
 
-  warnings = report.warnings(ballots, entries)
+  ballots = corrections.correct_ballots(written_ballots) catch e {
+    fail Failure.bad_input("--rename: {e}")
+  }
+
+  entries = corrections.correct_teams(written_entries)
+  warnings = report.warnings(ballots, entries, corrections.old_names())
   screened = screening.screen(ballots, entries)
   rules = Rules { min_votes: options.min_votes, pull: options.pull }
   plan = Plan { seed: options.seed, resamples: options.resamples }

@@ -320,6 +320,61 @@ test "a bad overall says what's wrong, and saves no chart" with scenarios {
   })
 }
 
+test "a bad rename says what's wrong, warns of nobody and changes no chart" with scenarios {
+  (list, message) = each(
+    ("", "an item is empty"),
+    ("eve=Eva,bo", `expected OLD=NEW, but got "bo"`),
+    ("eve=", "a name is blank"),
+    ("eve=a;b", `"a;b" has a semicolon or a line break in it`),
+    ("eve=Eva,EVE=Eva", `"EVE" is renamed twice`),
+    ("eve=EVE", `"eve" is both an old name and a new one`),
+    ("eve=Eva,Jon=bo", `no ballot has the voter "Jon"`),
+  )
+  with_tool(() => {
+    expect run_command("b e --resamples 2").exit_code == 0
+    before = charts_in("charts")
+    write_file("e", "{entries_csv}Reed,Jon\n")
+    expect run_command("b e --rename '{list}'") == refusal("--rename: {message}")
+    expect charts_in("charts") == before
+  })
+}
+
+test "a renamed member can't vote for their team, whichever name it has" with scenarios {
+  member = each("Jonathan", "jon_42", "Jon & Al")
+  voter = each("Jonathan", "jon_42", "Jon & Al")
+  ballots = """
+    voter,entry,time,fun,art,theme
+    jon_42,Kelp,2027-01-03T10:00:00Z,1,1,1
+    Jon & Al,Kelp,2027-01-03T11:00:00Z,2,2,2
+    {voter},Moth,2027-01-03T10:00:00Z,5,5,5
+    """
+  with_tool(() => {
+    write_file("e", "entry,team\nMoth,{member}\nKelp,\n")
+    write_file("b", ballots)
+    ran = run_command("b e --rename 'jon_42=Jonathan,Jon & Al=Jonathan'")
+    expect ran.stdout.lines()[0]
+      == "3 ballots: 1 counted, 1 replaced by a later one, 1 for the voter's own team"
+    expect ran.stderr == "" and read_file("b") == ballots
+  })
+}
+
+test "a rename ends the warning about just its own member" with scenarios {
+  with_tool(() => {
+    write_file("e", "{entries_csv}Reed,Eva & Jon\n")
+    expect run_command("b e --rename eve=EVA").stderr
+      == "jam-bars: warning: no voter matches \"Jon\" of \"Reed\"\n"
+  })
+}
+
+test "a name may begin with a dash, and the pairs may be in several lists" with scenarios {
+  options = each("-bo-=bo,3v3=eve", "3v3=eve,-bo-=bo", "3v3=eve --rename -bo-=bo")
+  with_tool(() => {
+    usual = run_command("b e")
+    write_file("b", ballots_csv.replace("\nbo,", "\n-bo-,").replace("eve,Zinc", "3v3,Zinc"))
+    expect run_command("b e --rename {options}") == usual
+  })
+}
+
 test "overall.svg is only touched by a run that makes it, and never if it's an input"
     with scenarios {
   (inputs, contents) = each(("overall.svg e", ballots_csv), ("b overall.svg", entries_csv))

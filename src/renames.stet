@@ -3,12 +3,16 @@ import unicode
 import ./jam { Ballot, Entry }
 import ./names { Person, person, separates_names }
 
-pub type Renames { by_old_name: Map<Person, Rename> = Map() }
+pub type Renames { by_old_name: Map<Person, Rename> }
 
 data Rename {
   written: Text,  // The old name as it was typed, for messages.
   new_name: Person,
 }
+
+pub fn Renames.empty() -> Renames { Renames { by_old_name: Map() } }
+
+pub fn Renames.old_names(self) -> List<Person> { @by_old_name.keys() }
 
 pub type Problem =
   | empty_item

@@ -1,14 +1,17 @@
 // The warnings and the standings as plain text.
 import unicode
 import ./jam { Ballot, Entry }
+import ./names { Person }
 import ./results { Results, absent, average_label }
 import ./screening { Screened }
 import ./team { Voters }
 
 // `ballots` holds every ballot in the file, since one that doesn't count still matches its voter.
-pub fn warnings(ballots: [Ballot], entries: [Entry]) -> List<Text> {
+// So do `old_names`, which were on the ballots before they were corrected.
+pub fn warnings(ballots: [Ballot], entries: [Entry], old_names: [Person] = []) -> List<Text> {
   var voters = Voters()
   for ballot in ballots { voters.add(ballot.voter) }
+  for name in old_names { voters.add(name) }
 
   var lines = List<Text>()
   for entry in entries {

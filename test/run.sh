@@ -38,6 +38,10 @@ expect_text first 'jam-bars: warning: no voter matches "Jon" of "Moth & <Flame>"
 expect_exit 2 "$PROGRAM" missing entries.csv
 expect_text err 'no such file or folder'
 
+# A name from a terminal that isn't set to UTF-8 would match nobody's.
+expect_exit 2 "$PROGRAM" ballots.csv entries.csv --rename "$(printf 'bo=Jos\351')"
+expect_text err "--rename: a name isn't UTF-8"
+
 # Standings that can't be written mustn't pass for success. Not every system has /dev/full.
 if [ -c /dev/full ]; then
   expect_exit 3 sh -c '"$PROGRAM" ballots.csv entries.csv > /dev/full'
