@@ -555,3 +555,141 @@ test "two categories can't share a file" with scenarios {
     """
   expect_run(ballots, entries, CommandResult { exit_code: 2, stderr }, options)
 }
+
+test "Ana's later ballot replaces Anna's, and Ana Maria is left alone" with scenarios {
+  options = "--rename Ana=Anna"
+  entries = "entry,team\nMoth,\n"
+  ballots = """
+    voter,entry,time,fun,art,theme
+    Ana,Moth,2027-01-03T12:00:00Z,5,4,
+    Anna,Moth,2027-01-03T10:00:00Z,1,1,1
+    Ana Maria,Moth,2027-01-03T11:00:00Z,3,2,3
+    bo,Moth,2027-01-03T11:00:00Z,4,4,5
+
+    """
+  stdout = """
+    4 ballots: 3 counted, 1 replaced by a later one, 0 for the voter's own team
+
+    Fun (overall mean 4.000)
+    Place  Entry  Votes  Average  Score  Plausible
+        1  Moth       3    4.000  4.000         1*
+    * Fewer than 10 votes, so this range may be too narrow.
+
+    Art (overall mean 3.333)
+    Place  Entry  Votes  Average  Score  Plausible
+        1  Moth       3    3.333  3.333         1*
+    * Fewer than 10 votes, so this range may be too narrow.
+
+    Theme (overall mean 4.000)
+    Place  Entry  Votes  Average  Score  Plausible
+        –  Moth       2    4.000      –          –
+
+    """
+  expect_run(ballots, entries, CommandResult { stdout }, options)
+}
+
+test "jon_42 is Jonathan, whose vote for Moth is for his own team" with scenarios {
+  options = "--rename jon_42=Jonathan --categories Fun"
+  entries = "entry,team\nMoth,Jonathan\nKelp,bo\n"
+  ballots = """
+    voter,entry,time,fun
+    jon_42,Moth,2027-01-03T10:00:00Z,5
+    jon_42,Kelp,2027-01-03T10:00:00Z,2
+    bo,Moth,2027-01-03T11:00:00Z,4
+    cy,Moth,2027-01-03T11:00:00Z,3
+    di,Moth,2027-01-03T11:00:00Z,4
+
+    """
+  stdout = """
+    5 ballots: 4 counted, 0 replaced by a later one, 1 for the voter's own team
+
+    Fun (overall mean 3.250)
+    Place  Entry  Votes  Average  Score  Plausible
+        1  Moth       3    3.667  3.406         1*
+        –  Kelp       1    2.000      –          –
+    * Fewer than 10 votes, so this range may be too narrow.
+
+    """
+  expect_run(ballots, entries, CommandResult { stdout }, options)
+}
+
+test "of three names' ballots at one time, the lowest in the file counts" with scenarios {
+  options = "--rename ' JO = Joanne , jo  ann=joanne' --categories Fun"
+  entries = "entry,team\nMoth,\n"
+  ballots = """
+    voter,entry,time,fun
+    Jo Ann,Moth,2027-01-03T10:00:00Z,1
+    JOANNE,Moth,2027-01-03T10:00:00Z,2
+    jo,Moth,2027-01-03T10:00:00Z,5
+    bo,Moth,2027-01-03T11:00:00Z,4
+    cy,Moth,2027-01-03T11:00:00Z,4
+
+    """
+  stdout = """
+    5 ballots: 3 counted, 2 replaced by a later one, 0 for the voter's own team
+
+    Fun (overall mean 4.333)
+    Place  Entry  Votes  Average  Score  Plausible
+        1  Moth       3    4.333  4.333         1*
+    * Fewer than 10 votes, so this range may be too narrow.
+
+    """
+  expect_run(ballots, entries, CommandResult { stdout }, options)
+}
+
+test "a rename applies to a jam's own categories and to the overall" with scenarios {
+  options = "--rename Ana=Anna --categories Fun,Audio --overall fun=2,audio"
+  entries = "entry,team\nMoth,\nKelp,\n"
+  ballots = """
+    voter,entry,time,fun,audio
+    Ana,Kelp,2027-01-03T10:00:00Z,5,5
+    Anna,Kelp,2027-01-03T11:00:00Z,5,4
+    bo,Kelp,2027-01-03T10:00:00Z,5,5
+    Ana,Moth,2027-01-03T10:00:00Z,3,2
+    bo,Moth,2027-01-03T10:00:00Z,4,2
+    cy,Moth,2027-01-03T10:00:00Z,4,3
+
+    """
+  stdout = """
+    6 ballots: 5 counted, 1 replaced by a later one, 0 for the voter's own team
+
+    Fun (overall mean 4.200)
+    Place  Entry  Votes  Average  Score  Plausible
+        1  Moth       3    3.667  4.000         1*
+        –  Kelp       2    5.000      –          –
+    * Fewer than 10 votes, so this range may be too narrow.
+
+    Audio (overall mean 3.200)
+    Place  Entry  Votes  Average  Score  Plausible
+        1  Moth       3    2.333  2.875         1*
+        –  Kelp       2    4.500      –          –
+    * Fewer than 10 votes, so this range may be too narrow.
+
+    Overall (2 × Fun, 1 × Audio)
+    Place  Entry  Votes  Average  Score  Plausible
+        1  Moth       3    3.222  3.625         1*
+        –  Kelp       2    4.833      –          –
+    * Fewer than 10 votes, so this range may be too narrow.
+
+    """
+  expect_run(ballots, entries, CommandResult { stdout }, options)
+}
+
+test "a chain, a mistyped voter and a semicolon in a rename are refused" with scenarios {
+  (list, message) = each(
+    ("Ana=Anna,ANNA=bo", `"ANNA" is both an old name and a new one`),
+    ("Ana=Anna,Zed=bo", `no ballot has the voter "Zed"`),
+    ("Ana=Anna;bo", `"Anna;bo" has a semicolon or a line break in it`),
+  )
+  entries = "entry,team\nMoth,\n"
+  ballots = """
+    voter,entry,time,fun,art,theme
+    Ana,Moth,2027-01-03T12:00:00Z,5,4,
+    Anna,Moth,2027-01-03T10:00:00Z,1,1,1
+    Ana Maria,Moth,2027-01-03T11:00:00Z,3,2,3
+    bo,Moth,2027-01-03T11:00:00Z,4,4,5
+
+    """
+  stderr = "jam-bars: --rename: {message}\n"
+  expect_run(ballots, entries, CommandResult { exit_code: 2, stderr }, "--rename '{list}'")
+}
