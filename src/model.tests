@@ -1,7 +1,7 @@
 // Compares what the command prints and draws with a slow model, written from SPEC.md and NOTES.md.
 // The model calls none of the program's code.
 import random
-import server/scenarios { read_file, run_command }
+import server/scenarios { read_file, run_command, write_file }
 import ./chart_reader { Chart, ChartRow, read_chart }
 import ./main
 
@@ -455,5 +455,60 @@ test "a category is the same in any company, and as an overall of one" (seed: In
     }
 
     expect table_in(printed, "Overall").lines()[1..] == table_in(usual, only).lines()[1..]
+  })
+}
+
+// Each voter has three names. The plain one is what the model knows them by.
+fn name_of(voter: Int, spelling: Int) -> Text {
+  match spelling {
+    0 => "v{voter}"
+    1 => "Typo {voter}"
+    else => "x{voter} & y{voter}"
+  }
+}
+
+// A jam in which ballots and teams use any of those names, and the pairs that correct them.
+data Misspelled { ballots: Text, entries: Text, pairs: List<Text> }
+
+fn misspell(rows: [Row], edit rng: random.Rng) -> Misspelled {
+  lines = as_csv(rows).lines().map(line => "{line}")
+  var ballots = "{lines[0]}\n", pairs = List<Text>()
+  var names: List<List<Text>> = List.filled_by(7, voter => [name_of(voter, 0)])
+  for at, row in rows {
+    name = name_of(row.voter, rng.below(3))
+    ballots.add("{lines[at + 1].replace("v{row.voter},", "{name},")}\n")
+    if names[row.voter].has(name) { continue }
+    names[row.voter].push(name)
+    pairs.push("{name.upper_ascii()} = V{row.voter}")
+  }
+
+  var entries = "entry,team\n"
+  for entry in [2, 0, 3, 1] {
+    entries.add("{titles[entry]},{names[entry][rng.below(names[entry].size)]}\n")
+  }
+
+  Misspelled { ballots, entries, pairs }
+}
+
+fn saved_charts(folder: Str) -> List<Text> {
+  ["fun", "art", "theme", "overall"].map(
+    name => read_file("{folder}/{name}.svg") else panic("the chart is missing")
+  )
+}
+
+test "renames, in any order, give the results of a jam with no typos" (seed: Int) with scenarios {
+  var rng = random.new(seed)
+  rows = random_rows(seed, 10 + rng.below(50))
+  var jam = misspell(rows, edit rng)
+  with_run(rows, 2, seed, alone(0) + alone(2), usual => {
+    write_file("b", jam.ballots)
+    write_file("e", jam.entries)
+    options = "--pull 2 --resamples 20 --min-votes 2 --seed={seed} --overall fun,theme -o other"
+    for _ in 0..2 {
+      rng.shuffle(edit jam.pairs)
+      rename = if jam.pairs.is_empty() { "" } else { "--rename '{jam.pairs.join(",")}'" }
+      expect run_command("b e {options} {rename}").stdout == usual
+      expect saved_charts("other") == saved_charts("charts")
+    }
   })
 }

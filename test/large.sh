@@ -32,6 +32,14 @@ for category in fun art theme overall; do
   test "$(grep -c '<circle' forward/$category.svg)" = 2000
 done
 
+# Every other ballot of 1,000 voters has a typo, which the renames have to undo.
+{ echo $header; awk 'NR <= 20000 && NR % 2 { printf "typo-" } { print }' rows; } > typos.csv
+pairs=$(awk 'BEGIN { for (v = 0; v < 1000; v++) printf "%stypo-v%d=v%d", v ? "," : "", v, v }')
+"$PROGRAM" typos.csv entries.csv --seed 9 --overall theme,fun=3 --rename "$pairs" -o renamed \
+  > renamed.txt
+cmp forward.txt renamed.txt
+diff -r forward renamed
+
 # Ten categories at the largest pull and weights need scores of some 400 bits. Each holds the fun
 # ratings, so their overall has to have one category's rows, with the same ties and ranges.
 categories=a,b,c,d,e,f,g,h,i,j
