@@ -2,8 +2,12 @@
 import unicode
 import ./jam { Ballot, Entry }
 import ./names { Person, person, separates_names }
+import ./screening
+import ./team { Team }
 
 pub type Renames { by_old_name: Map<Person, Rename> }
+  // No new name is an old one, so no pair can act on what another did.
+  claim every _, rename in @by_old_name { not @by_old_name.has(rename.new_name) }
 
 data Rename {
   written: Text,  // The old name as it was typed, for messages.
@@ -62,15 +66,34 @@ fn parse_name(name: Str) -> Person {
   person(name) else fail Problem.blank_name
 }
 
-// Returns whose ballots those under this name are.
-pub fn Renames.corrected(self, name: Person) -> Person {
+// Whose ballots those under this name are.
+pub spec fn Renames.corrected(self, name: Person) -> Person {
   if @by_old_name.get(name) is some(rename) { rename.new_name } else { name }
 }
 
 // Fails if an old name is on none of the ballots, since it's probably mistyped.
 pub fn Renames.correct_ballots(self, take ballots: List<Ballot>) -> List<Ballot> {
+  claim succeeds == every name, _ in @by_old_name {
+    any ballot in old ballots { ballot.voter == name }
+  }
+
+  // Only the voters change, and no ballot moves.
+  claim if succeeds {
+    result.size == (old ballots).size and every at, ballot in old ballots {
+      result[at] == Ballot { ..ballot, voter: @corrected(ballot.voter) }
+    }
+  }
+
   var found = Set<Person>()
-  for edit ballot in ballots {
+  for at, edit ballot in ballots {
+    invariant every name in found {
+      any i in 0..at { (old ballots)[i].voter == name }
+    }
+
+    invariant every i in 0..at {
+      if @by_old_name.has((old ballots)[i].voter) { found.has((old ballots)[i].voter) }
+    }
+
     rename = @by_old_name.get(ballot.voter) else continue
     _ = found.add(ballot.voter)
     ballot.voter = rename.new_name
@@ -86,11 +109,59 @@ pub fn Renames.correct_ballots(self, take ballots: List<Ballot>) -> List<Ballot>
 // A team may list a voter by an old name. They have to be on it by their new one too, or correcting
 // their ballots would let their vote for their own team count.
 pub fn Renames.correct_teams(self, take entries: List<Entry>) -> List<Entry> {
-  for edit entry in entries {
-    for old_name, rename in @by_old_name {
-      if entry.team.has(old_name) { entry.team.add(rename.new_name) }
+  claim result.size == (old entries).size and every at, entry in old entries {
+    result[at].title == entry.title and @is_corrected(entry.team, result[at].team)
+  }
+
+  for at, edit entry in entries {
+    invariant every i in 0..at {
+      entries[i].title == (old entries)[i].title
+        and @is_corrected((old entries)[i].team, entries[i].team)
     }
+
+    invariant every i in at..entries.size { identical(entries[i], (old entries)[i]) }
+
+    @correct_team(edit entry.team)
   }
 
   entries
+}
+
+// Whoever was on the team still is, under their new name too, and nobody else has joined it.
+spec fn Renames.is_corrected(self, written: Team, team: Team) -> Bool {
+  every name: Person {
+    team.has(name)
+      == (written.has(name) or any old_name, rename in @by_old_name {
+        rename.new_name == name and written.has(old_name)
+      })
+  }
+}
+
+fn Renames.correct_team(self, edit team: Team) {
+  claim @is_corrected(old team, team)
+
+  for old_name, rename in @by_old_name {
+    invariant every name: Person {
+      team.has(name)
+        == ((old team).has(name) or any done, pair in @by_old_name {
+          not _rest.has(done) and pair.new_name == name and (old team).has(done)
+        })
+    }
+
+    if team.has(old_name) { team.add(rename.new_name) }
+  }
+}
+
+// No correction lets me vote for a team that was written with any of my names.
+pub proof fn own_team_never_counts(given: Renames, written: List<Entry>, ballots: List<Ballot>) {
+  require every ballot in ballots { ballot.entry < written.size }
+  claim if given.correct_teams(written) returns entries {
+    if screening.screen(ballots, entries) returns screened {
+      every ballot in screened.counted {
+        every name: Person {
+          if given.corrected(name) == ballot.voter { not written[ballot.entry].team.has(name) }
+        }
+      }
+    }
+  }
 }

@@ -1,9 +1,10 @@
 import ./input
 import ./samples { fun }
-import ./team { Team }
 
 fn corrected(list: Str, name: Str) -> Text {
-  Str(parse(list).corrected(person(name) else panic("the name is blank")))
+  given = parse(list)
+  voter = person(name) else panic("the name is blank")
+  Str(given.by_old_name.get(voter)?.new_name else voter)
 }
 
 test "a name matches as a voter's does" {

@@ -26,7 +26,11 @@ pub fn Team.has(self, voter: Person) -> Bool {
 }
 
 // Adds just this name, even if it has a joiner in it. `unmatched` never lists it.
-pub fn Team.add(edit self, member: Person) { _ = @members.add(member) }
+pub fn Team.add(edit self, member: Person) {
+  claim every name: Person { @has(name) == (name == member or (old self).has(name)) }
+
+  _ = @members.add(member)
+}
 
 // Everyone who cast a ballot. A run of parts can only match a name that has as many.
 pub type Voters { by_part_count: Map<Size, Set<Person>> }
