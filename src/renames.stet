@@ -113,17 +113,7 @@ pub fn Renames.correct_teams(self, take entries: List<Entry>) -> List<Entry> {
     result[at].title == entry.title and @is_corrected(entry.team, result[at].team)
   }
 
-  for at, edit entry in entries {
-    invariant every i in 0..at {
-      entries[i].title == (old entries)[i].title
-        and @is_corrected((old entries)[i].team, entries[i].team)
-    }
-
-    invariant every i in at..entries.size { identical(entries[i], (old entries)[i]) }
-
-    @correct_team(edit entry.team)
-  }
-
+  for edit entry in entries { @correct_team(edit entry.team) }
   entries
 }
 
