@@ -22,6 +22,7 @@ Then open charts/fun.svg, charts/art.svg or charts/theme.svg in a browser. The d
 | `-o`, `--out DIR` | charts | The folder for the charts. Those that this run makes replace earlier ones, and others are left alone. |
 | `--categories LIST` | Fun,Art,Theme | 1 to 10 categories, in the order of their tables. |
 | `--overall LIST` | | Adds a last table and overall.svg, from some of those categories with weights, as in `fun=2,art`. |
+| `--rename LIST` | | Corrects voters' names, as in `jon_42=Jonathan,Ana=Anna`. |
 | `--min-votes N` | 3 | The votes that an entry needs to be ranked in a category. |
 | `--pull N` | 5 | The imaginary votes at the overall mean that each entry is given, from 1 to 1,000,000. |
 | `--seed N` | 1 | Chooses the resamples. It never changes a score or a place. |
@@ -64,6 +65,20 @@ Case, extra spaces and invisible characters don't matter in a name or a title, e
 A bad row, such as a rating of 0 or an entry that isn't listed, stops the run and gives its line.
 After the header, a row whose cells are all empty or only spaces is skipped.
 
+### Correcting a name
+    tmp/main ballots.csv entries.csv --rename "jon_42=Jonathan,Ana=Anna"
+
+In each `OLD=NEW` pair, every ballot whose voter is OLD is taken as cast by NEW, so only the latest
+of Ana's and Anna's ballots for an entry counts. Only a whole name matches, which leaves `Ana Maria`
+alone. NEW needn't have ballots already, several OLDs may share it, and the order of the pairs doesn't
+matter. The files aren't changed.
+
+A team may list her by either name. She can't vote for it, and there's no warning about her.
+
+The run is refused if an item isn't one pair, if a ballot would be refused for one of the names, or if
+an OLD is listed twice, is also a NEW or is on no ballot. The limit is that a name with `=` in it
+can't be used here.
+
 ## How it ranks
 Votes for one's own team are removed, and only a voter's latest ballot for an entry is kept. Then,
 in each category:
@@ -93,13 +108,19 @@ if there's no `=`. It can't be used with a category called Overall. Over the lis
 ### Size
 A million ballots for 10,000 entries took 7 seconds and 270 MB on four cores. With ten categories
 and an overall of them all, they took 55 seconds and 410 MB. Memory grows by about 16 bytes for each
-entry in each resample.
+entry in each resample. On the same ballots, 10,000 renames added 4 seconds. One whose OLD has `&` or
+`and` in it costs more, and 1,000 of those added 8 seconds.
 
 ## What's proved and what's tested
 Proved, for every input, of each run that finishes:
 - A ballot counts exactly when it's the voter's latest for that entry and isn't for their own team,
   so nobody is counted twice (src/screening.stet). The command ranks just those ballots, with the
   minimum, pull, seed and number of resamples that were read (src/main.stet).
+- Given the pairs of `--rename`, that's after the names are corrected (src/renames.stet):
+  - Each ballot by an OLD becomes its NEW's, and nothing else about the ballots changes. That's refused
+    exactly when an OLD is on no ballot. No NEW is an OLD, so no pair acts on another's result.
+  - Nobody's vote counts for a team that has any of their names. A team gains only the NEWs of the
+    OLDs that it has.
 - No two categories share a column, and the overall lists only those categories, each at most once
   (src/categories.stet).
 - In a category's results, and in the overall's (src/results.stet):
@@ -134,6 +155,8 @@ These are only tested:
 - Reading the options and the files, splitting teams and matching names, which decides who is the
   same voter, who is on a team and who is named in a warning. That includes which lists of categories
   and weights are refused, and that each table is given the ones that were asked for.
+- Reading the pairs of `--rename`, which lists of them are refused, and that their order changes no
+  standings or chart.
 - Drawing the voters for a resample and adding up their votes, and that the same ballots and seed
   give the same output.
 - That a category's table and chart don't depend on the other categories, and that an overall of one
