@@ -112,15 +112,19 @@ entry in each resample. On the same ballots, 10,000 renames added 4 seconds. One
 `and` in it costs more, and 1,000 of those added 8 seconds.
 
 ## What's proved and what's tested
+The proofs start from the ballots and options as they were read, and stop at the results and the
+bar's layout. So they take it as given who is the same voter, and who is on a team.
+
 Proved, for every input, of each run that finishes:
 - A ballot counts exactly when it's the voter's latest for that entry and isn't for their own team,
   so nobody is counted twice (src/screening.stet). The command ranks just those ballots, with the
-  minimum, pull, seed and number of resamples that were read (src/main.stet).
-- Given the pairs of `--rename`, that's after the names are corrected (src/renames.stet):
-  - Each ballot by an OLD becomes its NEW's, and nothing else about the ballots changes. That's refused
-    exactly when an OLD is on no ballot. No NEW is an OLD, so no pair acts on another's result.
-  - Nobody's vote counts for a team that has any of their names. A team gains only the NEWs of the
-    OLDs that it has.
+  minimum and the pull that you gave (src/main.stet).
+- `--rename` corrects the names before any ballot is removed (src/renames.stet):
+  - Each ballot by an OLD becomes its NEW's, and nothing else about the ballots changes.
+  - A well-formed list is refused exactly when one of its OLDs is on no ballot.
+  - No NEW is an OLD, so no pair acts on another's result.
+  - Nobody's vote counts for a team that lists any of their names. A NEW is added to a team only if
+    the team lists one of its OLDs.
 - No two categories share a column, and the overall lists only those categories, each at most once
   (src/categories.stet).
 - In a category's results, and in the overall's (src/results.stet):
@@ -138,27 +142,27 @@ Proved, for every input, of each run that finishes:
   - A range's label ends with `*` exactly when its row has fewer than 10 votes, in any listed category
     for the overall, and there's a note to explain that exactly when there's such a row. Showing them
     is only tested.
-- Given a resample's totals, its places follow the exact weighted scores (src/ranking.stet).
-- Given an entry's places in the resamples, its range leaves out at most 5% of them at each end, and
-  is no wider than that and its real place call for (src/resampling.stet).
-- A score lies between the entry's average and the mean. Of two equal averages above the mean, the
-  one with more votes wins (src/score.stet).
+- An entry's range covers its real place and the middle 90% of its places in the resamples, and is no
+  wider than that (src/resampling.stet). What those places are is only tested.
+- In a category, a score lies between the entry's average and the mean. Of two equal averages above
+  the mean, the one with more votes wins (src/score.stet).
 - Whatever the weights, an entry that scores no lower than another in any listed category isn't
   behind it overall, and is ahead if it scores higher in one. So an overall of one category orders the
   entries as that category does (src/weighted.stet).
 - In a bar's layout, neutral votes are centered, low ones are to their left and high ones to their
-  right, and each part is within 0.02 pixels of its share, or overall of the weighted mean of its
-  shares (src/bar.stet).
+  right. Each part is as wide as its share of the votes, to within 0.02 pixels. Overall, that share is
+  the weighted mean of its shares in the categories (src/bar.stet).
 
-The proofs start from the ballots as they were read, and stop at the results and the bar's layout.
 These are only tested:
 - Reading the options and the files, splitting teams and matching names, which decides who is the
   same voter, who is on a team and who is named in a warning. That includes which lists of categories
   and weights are refused, and that each table is given the ones that were asked for.
-- Reading the pairs of `--rename`, which lists of them are refused, and that their order changes no
-  standings or chart.
-- Drawing the voters for a resample and adding up their votes, and that the same ballots and seed
-  give the same output.
+- Reading the pairs of `--rename`, which lists of them are well-formed, and that their order changes
+  no standings or chart.
+- Each resample: drawing its voters by your seed, adding up their votes, and ranking them with your
+  pull and weights. The ranking itself is proved (src/ranking.stet), but not what it's handed.
+- That the same ballots and seed give the same output.
+- How the first line splits the removed ballots between replaced ones and own-team votes.
 - That a category's table and chart don't depend on the other categories, and that an overall of one
   category has exactly its rows, ranges included.
 - Listing tied and unranked entries by title.
