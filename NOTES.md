@@ -1,10 +1,7 @@
 # Notes
 
 ## Open questions
-- **What should `--rename Ana=Anna` do if a team lists `Ana`?** Renaming only the ballots would let
-  her vote for her own team count, against rule 2. So Anna is on that team, whichever of her names is
-  on the ballot, and `Ana` gets no warning. The cost is that if the team's Ana is someone else, Anna
-  loses her vote for that entry. The alternative is to refuse the run.
+None.
 
 ## Rules that must always hold
 1. I get one say on each entry: my latest ballot, and no other, among all the names that `--rename`
@@ -52,6 +49,8 @@
 - A voter's name or a title with nothing visible in it is refused as blank.
 - A name in `--rename` is checked as a ballot's is, once its outer spaces and line breaks are gone.
   It has to be UTF-8, and may begin with a dash.
+- I'm on every team that lists any of my names in `--rename`, and that team gets no warning about me.
+  So if a team's `Ana` is someone else, `Ana=Anna` costs Anna her vote for that entry.
 - Any ballot shows that an OLD is a voter, whether or not it counts. If several OLDs have none, the
   message gives the first.
 - If `--rename` is given more than once, its lists are read as one.
