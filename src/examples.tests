@@ -693,3 +693,57 @@ test "a chain, a mistyped voter and a semicolon in a rename are refused" with sc
   stderr = "jam-bars: --rename: {message}\n"
   expect_run(ballots, entries, CommandResult { exit_code: 2, stderr }, "--rename '{list}'")
 }
+
+test "O’Neil is O'Neil, whose vote for Moth is for his own team" with scenarios {
+  options = "--categories Fun"
+  entries = "entry,team\nMoth,O'Neil\nKelp,\n"
+  ballots = """
+    voter,entry,time,fun
+    Cy,Moth,2027-01-03T10:00:00Z,4
+    Cy,Kelp,2027-01-03T10:00:00Z,4
+    Di,Moth,2027-01-03T10:00:00Z,4
+    Di,Kelp,2027-01-03T10:00:00Z,4
+    Ed,Moth,2027-01-03T10:00:00Z,4
+    Ed,Kelp,2027-01-03T10:00:00Z,4
+    O'Neil,Kelp,2027-01-03T10:00:00Z,4
+    O’Neil,Moth,2027-01-03T10:00:00Z,5
+
+    """
+  stdout = """
+    8 ballots: 7 counted, 0 replaced by a later one, 1 for the voter's own team
+
+    Fun (overall mean 4.000)
+    Place  Entry  Votes  Average  Score  Plausible
+       =1  Kelp       4    4.000  4.000         1*
+       =1  Moth       3    4.000  4.000         1*
+    * Fewer than 10 votes, so this range may be too narrow.
+
+    """
+  expect_run(ballots, entries, CommandResult { stdout }, options)
+}
+
+test "any apostrophe matches in voters, titles and renames, and Darcy is someone else"
+    with scenarios {
+  options = "--categories Fun --rename \"Lil' Bo=Bo\""
+  entries = "entry,team\nDon’t Look,\n"
+  ballots = """
+    voter,entry,time,fun
+    D'Arcy,Don't Look,2027-01-03T10:00:00Z,1
+    d‘arcy,Don’t Look,2027-01-03T12:00:00Z,5
+    DʼArcy,DONʼT LOOK,2027-01-03T11:00:00Z,2
+    Darcy,Don't Look,2027-01-03T10:00:00Z,3
+    lil’ bo,Don't Look,2027-01-03T11:00:00Z,2
+    Bo,Don't Look,2027-01-03T10:00:00Z,5
+
+    """
+  stdout = """
+    6 ballots: 3 counted, 3 replaced by a later one, 0 for the voter's own team
+
+    Fun (overall mean 3.333)
+    Place  Entry       Votes  Average  Score  Plausible
+        1  Don’t Look      3    3.333  3.333         1*
+    * Fewer than 10 votes, so this range may be too narrow.
+
+    """
+  expect_run(ballots, entries, CommandResult { stdout }, options)
+}
