@@ -1,6 +1,6 @@
 import random
 import ./names { Person }
-import ./samples { answers, art, fun, theme }
+import ./samples { answers, apostrophes, art, fun, theme }
 
 const header = "voter,entry,time,fun,art,theme\n"
 const usual: List<Category> = [fun, art, theme]
@@ -93,16 +93,23 @@ test "names match whatever their case, outer spaces or way of typing an accent" 
 }
 
 // A reader can tell each of these from the others.
-const similar_names: List<Text> = ["Ann Lee", "AnnLee", "An nLee", "Ann-Lee", "Zoë", "Zoe", "蛾 炎"]
+const similar_names: List<Text> = [
+  "Ann Lee", "AnnLee", "An nLee", "Ann-Lee", "Zoë", "Zoe", "蛾 炎", "D'Arcy", "Darcy", "D Arcy",
+  "D''Arcy", "'Darcy'",
+]
+
 const spaces: List<Text> = [" ", "  ", "\t", "\u{a0}", "\u{202f}", "\u{3000}", " \u{200b} "]
 const unseen: List<Text> = ["\u{ad}", "\u{200b}", "\u{200e}", "\u{2069}", "\u{fe0f}", "\u{feff}"]
 
-// Changes only the case, the spacing, how accents are typed, and characters that can't be seen.
+// Changes only the case, the spacing, how accents and apostrophes are typed, and characters that
+// can't be seen.
 fn respell(name: Str, edit rng: random.Rng) -> Text {
   var written = ""
   for c in unicode.nfd(" {name} ").chars {
     if c == ' ' {
       written.add(spaces[rng.below(spaces.size)])
+    } else if c == '\'' {
+      written.add(apostrophes[rng.below(apostrophes.size)])
     } else {
       written.push_char(if rng.below(2) == 0 { c } else { unicode.upper_char(c) })
     }

@@ -3,7 +3,7 @@ import tasks
 import server/scenarios {
   CommandResult, check_concurrent, read_file, run_command, start_command, write_file,
 }
-import ./samples { art, fun, theme }
+import ./samples { apostrophes, art, fun, theme }
 
 const entries_csv = "entry,team\nMoth,ann\nKelp,bo;cy\nZinc,\nAxle,dee\n"
 
@@ -283,6 +283,42 @@ test "each category needs its column, and mustn't overwrite an input" with scena
     expect run_command("level-design.svg e -o . --categories 'Fun,Level Design'")
       == refusal("level-design.svg would overwrite an input")
     expect read_file("fun.svg") is none
+  })
+}
+
+test "a category matches with any apostrophe, and is shown with its own" with scenarios {
+  title = "Judge{each(apostrophes)}s Pick"
+  other = "Judge{each(apostrophes)}s Pick"
+  lower = title.lower_ascii()
+  options = "--categories \"{title}\" --overall \"{other}\""
+  with_tool(() => {
+    expect run_command("b e {options}")
+      == refusal("b: line 1: there's no column called \"{lower}\"")
+
+    write_file("b", ballots_csv.replace("fun", other))
+    printed = run_command("b e {options}").stdout.lines()
+    expect printed.has("{title} (overall mean 3.000)") and printed.has("Overall (1 × {title})")
+    expect read_file("charts/{lower.replace(" ", "-")}.svg") is not none
+
+    write_file("b", "voter,entry,time,{other}\nbo,Moth,2027-01-03T10:00:00Z,0\n")
+    expect run_command("b e {options}")
+      == refusal("b: line 2: expected 1 to 5 or an empty cell for {lower}, but got \"0\"")
+
+    write_file("b", "voter,entry,time,{title},{other}\n")
+    expect run_command("b e {options}")
+      == refusal("b: line 1: there's more than one column called \"{lower}\"")
+  })
+}
+
+test "names that differ only in their apostrophes are one name given twice" with scenarios {
+  other = "O{each(apostrophes)}Neil"
+  with_tool(() => {
+    expect run_command("b e --rename \"O'Neil={other}\"")
+      == refusal("--rename: \"O'Neil\" is both an old name and a new one")
+    expect run_command("b e --categories \"O'Neil,{other}\"")
+      == refusal("--categories: \"{other}\" is listed twice")
+    write_file("e", "entry,team\nO'Neil,\n{other},\n")
+    expect run_command("b e") == refusal("e: line 3: the entry \"{other}\" is listed twice")
   })
 }
 

@@ -4,6 +4,7 @@ import random
 import server/scenarios { read_file, run_command, write_file }
 import ./chart_reader { Chart, ChartRow, read_chart }
 import ./main
+import ./samples { apostrophes }
 
 // These are in order if case is ignored. The entries' file lists them in another.
 const titles: List<Text> = ["A", "b", "C", "d"]
@@ -510,5 +511,35 @@ test "renames, in any order, give the results of a jam with no typos" (seed: Int
       expect run_command("b e {options} {rename}").stdout == usual
       expect saved_charts("other") == saved_charts("charts")
     }
+  })
+}
+
+// Puts any of the apostrophes before each digit of a name, so v1 may become v’1.
+fn with_apostrophes(text: Str, edit rng: random.Rng) -> Text {
+  var written = "", previous = ' '
+  for c in text.chars {
+    if c.is_digit() and previous is 'v' | 'V' | 'x' | 'X' | 'y' | 'Y' {
+      written.add(apostrophes[rng.below(apostrophes.size)])
+    }
+
+    written.push_char(c)
+    previous = c
+  }
+
+  written
+}
+
+test "whichever apostrophes the names have, the results are the same" (seed: Int) with scenarios {
+  var rng = random.new(seed)
+  rows = random_rows(seed, 10 + rng.below(50))
+  jam = misspell(rows, edit rng)
+  with_run(rows, 2, seed, alone(0) + alone(2), usual => {
+    write_file("b", with_apostrophes(jam.ballots, edit rng))
+    write_file("e", with_apostrophes(jam.entries, edit rng))
+    pairs = with_apostrophes(jam.pairs.join(","), edit rng)
+    rename = if pairs.is_empty() { "" } else { "--rename \"{pairs}\"" }
+    options = "--pull 2 --resamples 20 --min-votes 2 --seed={seed} --overall fun,theme -o other"
+    expect run_command("b e {options} {rename}").stdout == usual
+    expect saved_charts("other") == saved_charts("charts")
   })
 }

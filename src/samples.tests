@@ -9,6 +9,8 @@ pub const fun = Category("Fun", 0)
 pub const art = Category("Art", 1)
 pub const theme = Category("Theme", 2)
 
+pub const apostrophes: List<Text> = ["'", "\u{2019}", "\u{2018}", "\u{2bc}"]
+
 pub fn answers(given: [Rating?]) -> Answers {
   var all: Answers = [none; max_categories]
   for position, rating in given { all[position] = rating }
