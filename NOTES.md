@@ -25,6 +25,8 @@ None.
     `--overall`.
 11. An overall ranking of one category has exactly that category's rows, ranges included.
 12. The order of the pairs in `--rename` never changes the standings or a chart.
+13. Swapping one of `'`, `’`, `‘` and `ʼ` for another in a voter's or a member's name never changes
+    the standings or a chart.
 
 ## Other rules
 - A later ballot replaces the whole of an earlier one, so a skip in it withdraws the earlier answer.
@@ -60,7 +62,8 @@ None.
 - An empty item in either list, as after a last comma, is refused. A weight is only digits.
 - Two charts' files are the same if they differ only in case or in how an accent is typed, since
   some disks take them to be.
-- A message about the ballots names a category in lower case.
+- A message about the ballots names a category in lower case, with the apostrophes that it has in
+  `--categories`. Its chart's file keeps those too.
 - A file needn't end with a line break, so one that's cut off just after a row's last comma reads as
   a skipped question.
 - The minimum isn't applied again in a resample. A ranked entry that draws no votes scores the mean.

@@ -62,6 +62,10 @@ That changes no result and no exit code, since they may just not have voted.
 Case, extra spaces and invisible characters don't matter in a name or a title, except that Turkish
 İ and ı don't match i and I.
 
+The apostrophes `’`, `‘` and `ʼ` match `'` in names, titles and headings, and in the options too. So
+`O’Neil` is `O'Neil`, though `ONeil` isn't. Text is shown as it was written. The limit is that no
+other look-alikes match, such as `´` for `'`, or a Cyrillic `а` for `a`.
+
 A bad row, such as a rating of 0 or an entry that isn't listed, stops the run and gives its line.
 After the header, a row whose cells are all empty or only spaces is skipped.
 

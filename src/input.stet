@@ -5,7 +5,7 @@ import time { Timestamp }
 import unicode
 import ./categories { Category, fixed_columns, max_categories }
 import ./jam { Answers, Ballot, Entry, Rating }
-import ./names { name_key, person, separates_names }
+import ./names { name_key, person, plain_name, separates_names }
 import ./team { Team }
 
 pub type Problem =
@@ -36,7 +36,7 @@ fn Problem.message(self) -> Text {
     :unknown_entry(title) => "\"{title}\" isn't in the list of entries"
     :bad_time(cell) => "expected a time such as 2027-01-03T18:30:00Z, but got \"{cell}\""
     :bad_rating(category, cell) =>
-      "expected 1 to 5 or an empty cell for {category.column}, but got \"{cell}\""
+      "expected 1 to 5 or an empty cell for {plain_name(category.title)}, but got \"{cell}\""
   }
 }
 
@@ -68,7 +68,7 @@ pub fn read_ballots(text: Str, entries: [Entry], asked: [Category]) -> List<Ball
   var positions = Map<Text, Size>()
   for position, entry in entries { positions[name_key(entry.title)] = position }
 
-  var rows = Table.open(text, fixed_columns + asked.map(category => category.column))
+  var rows = Table.open(text, fixed_columns + asked.map(category => category.title))
   var ballots = List<Ballot>()
   while rows.next() { ballots.push(read_ballot(rows, positions, asked)) }
   ballots
@@ -116,9 +116,10 @@ fn Table.open(text: Str, columns: [Text]) -> Table {
   headings = if reader.next() { reader.row.map(heading => name_key(heading)) } else { [] }
   opened = Table { reader, headings }
   for column in columns {
-    count = opened.headings.count(heading => heading == column)
-    if count == 0 { fail opened.bad_row(:missing_column(column)) }
-    if count > 1 { fail opened.bad_row(:repeated_column(column)) }
+    key = name_key(column)
+    count = opened.headings.count(heading => heading == key)
+    if count == 0 { fail opened.bad_row(:missing_column(plain_name(column))) }
+    if count > 1 { fail opened.bad_row(:repeated_column(plain_name(column))) }
   }
 
   opened
@@ -138,6 +139,7 @@ fn Table.next(edit self) -> Bool {
   false
 }
 
+// `column` is a heading as `name_key` gives it.
 fn Table.cell(self, column: Str) -> Str {
   at = @headings.find_where(heading => heading == column) else panic("open found every column")
   unicode.trim(@reader.row[at])

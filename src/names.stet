@@ -10,9 +10,18 @@ pub fn person(name: Str) -> Person? {
   if key.is_empty() { none } else { Person(key) }
 }
 
-// Names are matched by this key. Besides case, it ignores what an organizer couldn't see to
-// correct: invisible characters, and which spaces come between two words.
+// Names, titles and headings are matched by this key.
 pub fn name_key(name: Str) -> Text {
+  // The apostrophes come last, since ignoring case turns ŉ into one and an n.
+  plain = plain_name(name)
+  if plain.is_ascii() { plain } else { unicode.split_where(plain, is_apostrophe).join("'") }
+}
+
+fn is_apostrophe(c: Char) -> Bool { c is '\'' | '\u{2018}' | '\u{2019}' | '\u{2bc}' }
+
+// The name in lower case, without what an organizer couldn't see to correct: invisible characters,
+// and which spaces come between two words. A message shows this in place of a key.
+pub fn plain_name(name: Str) -> Text {
   visible = unicode.split_where(name, unicode.is_default_ignorable).join("")
   unicode.name_key(unicode.words(visible).join(" "))
 }
