@@ -747,3 +747,51 @@ test "any apostrophe matches in voters, titles and renames, and Darcy is someone
     """
   expect_run(ballots, entries, CommandResult { stdout }, options)
 }
+
+test "a member who spills into an unnamed column is refused" with scenarios {
+  options = "--categories Fun"
+  entries = "entry,team,\nKelp,,\nMoth,Ann,Bo\n"
+  ballots = """
+    voter,entry,time,fun
+    Cy,Moth,2027-01-03T10:00:00Z,4
+    Cy,Kelp,2027-01-03T10:00:00Z,4
+    Di,Moth,2027-01-03T10:00:00Z,4
+    Di,Kelp,2027-01-03T10:00:00Z,4
+    Ed,Moth,2027-01-03T10:00:00Z,4
+    Ed,Kelp,2027-01-03T10:00:00Z,4
+    Ann,Kelp,2027-01-03T10:00:00Z,4
+    Bo,Moth,2027-01-03T10:00:00Z,5
+
+    """
+  stderr =
+    "jam-bars: e: line 3: \"Bo\" is in a column with no heading, but a team belongs in one column\n"
+  expect_run(ballots, entries, CommandResult { exit_code: 2, stderr }, options)
+}
+
+test "an unnamed column may come before the team, or be empty" with scenarios {
+  options = "--categories Fun"
+  entries = ",entry,team,url,\n0,Kelp,,kelp.html,\n1,Moth,\"Ann,Bo\",moth.html, \n"
+  ballots = """
+    voter,entry,time,fun
+    Cy,Moth,2027-01-03T10:00:00Z,4
+    Cy,Kelp,2027-01-03T10:00:00Z,4
+    Di,Moth,2027-01-03T10:00:00Z,4
+    Di,Kelp,2027-01-03T10:00:00Z,4
+    Ed,Moth,2027-01-03T10:00:00Z,4
+    Ed,Kelp,2027-01-03T10:00:00Z,4
+    Ann,Kelp,2027-01-03T10:00:00Z,4
+    Bo,Moth,2027-01-03T10:00:00Z,5
+
+    """
+  stdout = """
+    8 ballots: 7 counted, 0 replaced by a later one, 1 for the voter's own team
+
+    Fun (overall mean 4.000)
+    Place  Entry  Votes  Average  Score  Plausible
+       =1  Kelp       4    4.000  4.000         1*
+       =1  Moth       3    4.000  4.000         1*
+    * Fewer than 10 votes, so this range may be too narrow.
+
+    """
+  expect_run(ballots, entries, CommandResult { stdout }, options)
+}
