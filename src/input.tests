@@ -70,13 +70,58 @@ fn with_other_columns(headings: Str, row: Str, edit rng: random.Rng) -> Text {
   "{columns.map(column => column.0).join(",")}\n{columns.map(column => column.1).join(",")}\n"
 }
 
-test "other columns change nothing, whatever they're called and wherever they are" (seed: Int) {
+test "the ballots' other columns change nothing, whatever and wherever they are" (seed: Int) {
   var rng = random.new(seed)
-  expect read_entries(with_other_columns("entry,team", "Moth,ann", edit rng)) == [two_entries()[0]]
-
   row = "cy,Café,2027-01-03T10:00:00Z,1,2,3"
   expect read_ballots(with_other_columns(header.trim(), row, edit rng), two_entries(), usual)
     == ballots_in(row)
+}
+
+const blanks: List<Text> = ["", " ", "\u{a0}", "\u{200b}"]
+
+test "the entries' other columns change nothing, unless a team may be in one" (seed: Int) {
+  var rng = random.new(seed)
+  other_headings = blanks + ["Why?", "why?", "fun notes", "team name"]
+  other_cells = blanks + ["bo", "0", "-", "蛾"]
+  var columns: List<(Text, Text)> = [("entry", "Moth"), ("team", "ann")]
+  for _ in 0..rng.below(6) {
+    columns.push((other_headings[rng.below(8)], other_cells[rng.below(8)]))
+  }
+
+  rng.shuffle(edit columns)
+  var is_past_team = false, is_spilled = false
+  for (heading, cell) in columns {
+    if is_past_team and blanks.has(heading) and not blanks.has(cell) { is_spilled = true }
+    if heading == "team" { is_past_team = true }
+  }
+
+  text =
+    "{columns.map(column => column.0).join(",")}\n{columns.map(column => column.1).join(",")}\n"
+  if is_spilled {
+    expect read_entries(text) fails BadRow { line: 2, .. }
+  } else {
+    expect read_entries(text) == [two_entries()[0]]
+  }
+}
+
+// A spreadsheet saves every row with as many cells as the widest, and the header too.
+test "teams that lost their quotes are read whole, or refused at the first" (seed: Int) {
+  var rng = random.new(seed)
+  teams = List.filled_by(1 + rng.below(4), _ => List.filled_by(1 + rng.below(3), at => "p{at}"))
+  width = 3 + rng.below(2)
+  var text = "entry,team{",".repeat(width - 1)}\n"
+  for at, members in teams {
+    text.add("Game {at},{members.join(",")}{",".repeat(width - members.size)}\n")
+  }
+
+  entries = read_entries(text) catch BadRow(row) {
+    expect teams.find_where(members => members.size > 1) == row.line - 2
+    return
+  }
+
+  for at, members in teams {
+    expect entries[at].team.members == Set.of(members.map(member => Person(member)))
+  }
 }
 
 test "a missing column is refused" {

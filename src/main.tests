@@ -433,6 +433,17 @@ test "bad input leaves the earlier charts alone" with scenarios {
   })
 }
 
+test "a spilled team warns of nobody, and changes no chart" with scenarios {
+  with_tool(() => {
+    expect run_command("b e --resamples 2").exit_code == 0
+    before = charts_in("charts")
+    write_file("e", "entry,team,url,\nKelp,\"bo\nJon\",,\n,,,\nZinc,,,\nMoth,,, ann\n")
+    message = `"ann" is in a column with no heading, but a team belongs in one column`
+    expect run_command("b e") == refusal("e: line 6: {message}")
+    expect charts_in("charts") == before
+  })
+}
+
 test "a chart never overwrites an input" with scenarios {
   (inputs, contents) = each(("theme.svg e", ballots_csv), ("b theme.svg", entries_csv))
   with_tool(() => {
