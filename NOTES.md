@@ -57,6 +57,8 @@ None.
   message gives the first.
 - If `--rename` is given more than once, its lists are read as one.
 - A column that's needed is refused if its heading is there twice. Other headings may repeat.
+- A heading with nothing visible in it is blank. The message about a spilled team quotes the first
+  cell that spilled.
 - A category's name is checked once its outer spaces, including tabs and line breaks, are gone. Its
   characters are Unicode code points, so an accent that's typed separately counts as one.
 - An empty item in either list, as after a last comma, is refused. A weight is only digits.

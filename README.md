@@ -31,7 +31,8 @@ Then open charts/fun.svg, charts/art.svg or charts/theme.svg in a browser. The d
 It exits with 2 for a bad option or input, and with 3 if it couldn't write its output.
 
 ## Input
-Both files are UTF-8 CSV. Columns may be in any order, and other columns are ignored.
+Both files are UTF-8 CSV. Columns may be in any order, and other columns are ignored, unless a team
+may have spilled into one.
 
     voter,entry,time,fun,art,theme
     eli,Moth & Flame,2027-01-03T18:30:00Z,5,4,
@@ -52,6 +53,10 @@ commas, semicolons, line breaks, `&` or the word `and`, so `Ann, Bo, and Cy` is 
 `Sandy` is one. A voter's name may have `&` or `and` in it, and is never split. So the voter `R&D`
 can't vote for the team `R&D;Sandy` or `Sandy and R&D`. The limit is that nor can a stranger called
 `R`.
+
+A team with commas needs quotes, or it spills into the next columns. So a row of the second file is
+refused if it has anything visible under a blank heading, anywhere to the right of `team`. The limit
+is that a spill into a column that has a heading isn't noticed.
 
 A member who's spelled differently is taken for someone else, and their vote for their own team
 counts. So the members who match no voter are listed on standard error, in a line for each entry.

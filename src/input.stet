@@ -13,6 +13,7 @@ pub type Problem =
   | repeated_column(Text)
   | blank_title
   | repeated_title(Text)
+  | spilled_team(Text)
   | blank_voter
   | several_voters(Text)
   | unknown_entry(Text)
@@ -31,6 +32,8 @@ fn Problem.message(self) -> Text {
     :repeated_column(name) => "there's more than one column called \"{name}\""
     :blank_title => "the entry has no title"
     :repeated_title(title) => "the entry \"{title}\" is listed twice"
+    :spilled_team(cell) =>
+      "\"{cell}\" is in a column with no heading, but a team belongs in one column"
     :blank_voter => "the ballot has no voter"
     :several_voters(name) => "the voter \"{name}\" has a comma, a semicolon or a line break in it"
     :unknown_entry(title) => "\"{title}\" isn't in the list of entries"
@@ -57,6 +60,7 @@ pub fn read_entries(text: Str) -> List<Entry> {
     key = name_key(title)
     if key.is_empty() { fail rows.bad_row(:blank_title) }
     if not seen.add(key) { fail rows.bad_row(:repeated_title(title)) }
+    if rows.stray_cell_after("team") is some(cell) { fail rows.bad_row(:spilled_team(cell)) }
     entries.push(Entry { title, team: Team(rows.cell("team")) })
   }
 
@@ -140,9 +144,22 @@ fn Table.next(edit self) -> Bool {
 }
 
 // `column` is a heading as `name_key` gives it.
-fn Table.cell(self, column: Str) -> Str {
-  at = @headings.find_where(heading => heading == column) else panic("open found every column")
-  unicode.trim(@reader.row[at])
+fn Table.position(self, column: Str) -> Int {
+  @headings.find_where(heading => heading == column) else panic("open found every column")
+}
+
+fn Table.cell(self, column: Str) -> Str { unicode.trim(@reader.row[@position(column)]) }
+
+// Finds anything visible under a blank heading, to the right of `column`. That's where a
+// spreadsheet puts the rest of a cell that had commas and no quotes.
+fn Table.stray_cell_after(self, column: Str) -> Str? {
+  for at in @position(column) + 1..@headings.size {
+    cell = @reader.row[at]
+    if cell.is_empty() or not @headings[at].is_empty() { continue }
+    if not name_key(cell).is_empty() { return unicode.trim(cell) }
+  }
+
+  none
 }
 
 fn Table.bad_row(self, take problem: Problem) -> BadRow { BadRow { line: @reader.line, problem } }
