@@ -795,3 +795,48 @@ test "an unnamed column may come before the team, or be empty" with scenarios {
     """
   expect_run(ballots, entries, CommandResult { stdout }, options)
 }
+
+test "a Braille blank is a space, and a control character is ignored" with scenarios {
+  options = "--categories Fun"
+  entries = "entry,team\nMoth,Ann;Bo Li\nKelp,\n"
+  ballots = """
+    voter,entry,time,fun
+    Cy,Moth,2027-01-03T10:00:00Z,4
+    Cy,Kelp,2027-01-03T10:00:00Z,4
+    Di,Moth,2027-01-03T10:00:00Z,4
+    Di,Kelp,2027-01-03T10:00:00Z,4
+    Ed,Moth,2027-01-03T10:00:00Z,4
+    Ed,Kelp,2027-01-03T10:00:00Z,4
+    Ann,Kelp,2027-01-03T10:00:00Z,4
+    Bo Li,Kelp,2027-01-03T10:00:00Z,4
+    Ann\u{2800},Moth,2027-01-03T10:00:00Z,5
+    Bo\u{2800}Li,Moth,2027-01-03T10:00:00Z,5
+    C\u{7f}y,Moth,2027-01-03T09:00:00Z,5
+    Di\u{1f},Ke\u{8}lp,2027-01-03T09:00:00Z,1
+
+    """
+  stdout = """
+    12 ballots: 8 counted, 2 replaced by a later one, 2 for the voter's own team
+
+    Fun (overall mean 4.000)
+    Place  Entry  Votes  Average  Score  Plausible
+       =1  Kelp       5    4.000  4.000         1*
+       =1  Moth       3    4.000  4.000         1*
+    * Fewer than 10 votes, so this range may be too narrow.
+
+    """
+  expect_run(ballots, entries, CommandResult { stdout }, options)
+}
+
+test "a voter who's only a Braille blank and a control character is refused" with scenarios {
+  options = "--categories Fun"
+  entries = "entry,team\nMoth,\n"
+  ballots = """
+    voter,entry,time,fun
+    Cy,Moth,2027-01-03T10:00:00Z,4
+    \u{2800}\u{90},Moth,2027-01-03T10:00:00Z,5
+
+    """
+  stderr = "jam-bars: b: line 3: the ballot has no voter\n"
+  expect_run(ballots, entries, CommandResult { exit_code: 2, stderr }, options)
+}
