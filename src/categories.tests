@@ -21,7 +21,9 @@ test "there may be 10 categories, and 40 characters in each" {
 }
 
 test "a name needs something visible" {
-  expect parse(each("", " ", "Fun,", ",Fun", "Fun,,Art", "\u{200b} \u{feff}")) fails :blank_name
+  expect parse(
+    each("", " ", "Fun,", ",Fun", "Fun,,Art", "\u{200b} \u{feff}", "\u{2800}")
+  ) fails :blank_name
 }
 
 test "a name can't look like a weight or a path, or have a control character" {
@@ -46,6 +48,7 @@ fn weights_in(list: Str) -> List<Text> {
 test "the overall keeps its own order, and the categories' titles" {
   expect weights_in(" level  DESIGN\u{a0}=\u{a0}100 , f\u{200b}un")
     == ["100 × Level Design", "1 × Fun"]
+  expect weights_in("level\u{2800}de\u{7f}sign") == ["1 × Level Design"]
   expect weights_in("art=1") == ["1 × Art"]
 }
 

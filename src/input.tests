@@ -77,7 +77,7 @@ test "the ballots' other columns change nothing, whatever and wherever they are"
     == ballots_in(row)
 }
 
-const blanks: List<Text> = ["", " ", "\u{a0}", "\u{200b}"]
+const blanks: List<Text> = ["", " ", "\u{a0}", "\u{200b}", "\u{2800}\u{7f}"]
 
 test "the entries' other columns change nothing, unless a team may be in one" (seed: Int) {
   var rng = random.new(seed)
@@ -85,7 +85,8 @@ test "the entries' other columns change nothing, unless a team may be in one" (s
   other_cells = blanks + ["bo", "0", "-", "蛾"]
   var columns: List<(Text, Text)> = [("entry", "Moth"), ("team", "ann")]
   for _ in 0..rng.below(6) {
-    columns.push((other_headings[rng.below(8)], other_cells[rng.below(8)]))
+    heading = other_headings[rng.below(other_headings.size)]
+    columns.push((heading, other_cells[rng.below(other_cells.size)]))
   }
 
   rng.shuffle(edit columns)
@@ -143,8 +144,31 @@ const similar_names: List<Text> = [
   "D''Arcy", "'Darcy'",
 ]
 
-const spaces: List<Text> = [" ", "  ", "\t", "\u{a0}", "\u{202f}", "\u{3000}", " \u{200b} "]
-const unseen: List<Text> = ["\u{ad}", "\u{200b}", "\u{200e}", "\u{2069}", "\u{fe0f}", "\u{feff}"]
+const spaces: List<Text> = [
+  " ",
+  "  ",
+  "\t",
+  "\u{a0}",
+  "\u{202f}",
+  "\u{3000}",
+  " \u{200b} ",
+  "\u{2800}",
+  " \u{2800}\u{7f} ",
+]
+
+const unseen: List<Text> = [
+  "\u{ad}",
+  "\u{200b}",
+  "\u{200e}",
+  "\u{2069}",
+  "\u{fe0f}",
+  "\u{feff}",
+  "\u{0}",
+  "\u{8}",
+  "\u{1f}",
+  "\u{7f}",
+  "\u{90}",
+]
 
 // Changes only the case, the spacing, how accents and apostrophes are typed, and characters that
 // can't be seen.
@@ -285,7 +309,7 @@ test "empty rows change nothing that's read, and errors keep their true lines" (
 
 test "a row with anything in any cell is checked, even if that cell is unused" {
   var cells: List<Text> = List.filled(7, "")
-  cells[each(0..7)] = each("x", "0", "\u{200b}")
+  cells[each(0..7)] = each("x", "0", "\u{200b}", "\u{2800}", "\u{7f}")
   row = cells.join(",")
   expect read_ballots("note,{header}{row}", two_entries(), usual) fails BadRow { line: 2, .. }
   expect ballots_in(row) fails csv.ParseError { line: 2, kind: :wrong_cell_count }

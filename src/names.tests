@@ -1,13 +1,14 @@
 import ./samples { apostrophes }
 
-fn every_char() -> List<Char> {
-  List.filled_by(0x110000, code => u32(code)).filter_map(code => Char.of(code))
+fn chars_where(is_wanted: fn(Char) -> Bool) -> Set<Text> {
+  all = List.filled_by(0x110000, code => u32(code)).filter_map(code => Char.of(code))
+  Set.of(all.filter(is_wanted).map(c => "{c}"))
 }
 
 // Lists the characters that can be put between two letters in place of `usual`.
 fn stand_ins(usual: Str) -> Set<Text> {
   key = name_key("x{usual}y")
-  Set.of(every_char().filter(c => name_key("x{c}y") == key).map(c => "{c}"))
+  chars_where(c => name_key("x{c}y") == key)
 }
 
 test "the four apostrophes match each other, and no other character does" {
@@ -17,4 +18,14 @@ test "the four apostrophes match each other, and no other character does" {
 // In capitals, the one character ŉ is an apostrophe and an N.
 test "an apostrophe that's part of a letter matches too" {
   expect name_key("{each(apostrophes)}N") == name_key("ŉ")
+}
+
+test "every space and the Braille blank match a space, and no other character does" {
+  expect stand_ins(" ") == chars_where(c => c.is_space() or c == '\u{2800}')
+}
+
+test "just the ignorable characters and the controls that aren't spaces are ignored" {
+  controls = chars_where(c => unicode.category(c) == :control and not c.is_space())
+  expect controls.size == 59
+  expect stand_ins("") == controls.union(chars_where(unicode.is_default_ignorable))
 }

@@ -10,6 +10,7 @@ fn corrected(list: Str, name: Str) -> Text {
 test "a name matches as a voter's does" {
   list = " JO \u{a0}Ann\n=\tJo\u{200b}anne , Rene\u{301}=Bo"
   expect corrected(list, "jo ann") == "joanne" and corrected(list, "RENÉ") == "bo"
+  expect corrected("Jo\u{2800}Ann=B\u{7f}o\u{2800}", "jo ann") == "bo"
 }
 
 test "only a whole name matches" {

@@ -45,6 +45,10 @@ const separators: List<Text> = [
   " and and ",
   "\u{a0}aNd\t",
   " \u{200b}a\u{ad}nd\u{200e} ",
+  "\u{2800}and\u{2800}",
+  "\u{2800}&\u{2800}",
+  ";\u{2800}",
+  " \u{1f}a\u{7f}nd\u{90} ",
 ]
 
 fn some_people(edit rng: random.Rng) -> List<Text> {
