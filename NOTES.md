@@ -48,7 +48,8 @@ None.
   input prints none.
 - IŞIK and Işık, or İpek and ipek, are two people, so such a voter can be counted twice, or for their
   own team.
-- A voter's name or a title with nothing visible in it is refused as blank.
+- A voter's name or a title with nothing visible in it is refused as blank. So a row that has only
+  invisible characters or Braille blanks is refused, and isn't skipped as empty.
 - A name in `--rename` is checked as a ballot's is, once its outer spaces and line breaks are gone.
   It has to be UTF-8, and may begin with a dash.
 - I'm on every team that lists any of my names in `--rename`, and that team gets no warning about me.
@@ -61,6 +62,8 @@ None.
   cell that spilled.
 - A category's name is checked once its outer spaces, including tabs and line breaks, are gone. Its
   characters are Unicode code points, so an accent that's typed separately counts as one.
+- A control character is refused in `--categories`, which gives a category its name, and ignored in
+  `--overall`, which only matches one.
 - An empty item in either list, as after a last comma, is refused. A weight is only digits.
 - Two charts' files are the same if they differ only in case or in how an accent is typed, since
   some disks take them to be.

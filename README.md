@@ -64,8 +64,10 @@ That changes no result and no exit code, since they may just not have voted.
 
     jam-bars: warning: no voter matches "Jon", "Cy" of "Moth"
 
-Case, extra spaces and invisible characters don't matter in a name or a title, except that Turkish
-İ and ı don't match i and I.
+Case, extra spaces and invisible characters don't matter in a name, a title or a heading, except that
+Turkish İ and ı don't match i and I. The invisible ones are Unicode's default ignorable characters,
+and the control characters that aren't spaces or line breaks. The Braille blank, U+2800, counts as a
+space there, and within a team.
 
 The apostrophes `’`, `‘` and `ʼ` match `'` in names, titles and headings, and in the options too. So
 `O’Neil` is `O'Neil`, though `ONeil` isn't. Text is shown as it was written. The limit is that no

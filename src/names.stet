@@ -22,9 +22,21 @@ fn is_apostrophe(c: Char) -> Bool { c is '\'' | '\u{2018}' | '\u{2019}' | '\u{2b
 // The name in lower case, without what an organizer couldn't see to correct: invisible characters,
 // and which spaces come between two words. A message shows this in place of a key.
 pub fn plain_name(name: Str) -> Text {
-  visible = unicode.split_where(name, unicode.is_default_ignorable).join("")
-  unicode.name_key(unicode.words(visible).join(" "))
+  visible = unicode.split_where(name, is_ignored).join("")
+  var words = unicode.split_where(visible, is_name_space)
+  words.retain(word => not word.is_empty())
+  unicode.name_key(words.join(" "))
 }
+
+fn is_ignored(c: Char) -> Bool {
+  is_control = c is '\u{0}'..='\u{1f}' | '\u{7f}'..='\u{9f}'
+  if is_control { not c.is_space() } else { unicode.is_default_ignorable(c) }
+}
+
+// Unicode doesn't call the Braille blank a space, but it looks like one.
+pub fn is_name_space(c: Char) -> Bool { c.is_space() or c == '\u{2800}' }
+
+pub fn trim_name(name: Str) -> Str { unicode.trim_where(name, is_name_space) }
 
 // A comma, a semicolon or any of Unicode's line breaks comes between the members of a team. A
 // voter's name can't have one, or it could never be found in a team.

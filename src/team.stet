@@ -3,7 +3,7 @@
 // The joiners, `&` and the word `and`, come between members, but a voter's name may have them too.
 // So `Bo and R&D` could be one, two or three people, and whoever it could name is on the team.
 import unicode
-import ./names { Person, name_key, person, separates_names }
+import ./names { Person, is_name_space, name_key, person, separates_names, trim_name }
 
 pub type Team {
   phrases: List<Phrase>,
@@ -47,7 +47,7 @@ pub fn Team.unmatched(self, voters: Voters) -> List<Text> {
   for phrase in @phrases {
     for part in phrase.unmatched_parts(voters) {
       member = person(part) else continue
-      if seen.add(member) { unmatched.push(unicode.trim(part)) }
+      if seen.add(member) { unmatched.push(trim_name(part)) }
     }
   }
 
@@ -103,7 +103,7 @@ fn parts_of(text: Str) -> List<Span> {
   var parts = List<Span>(), part_start = 0, word_start = 0
   ended = "{text}&"
   for (at, c) in unicode.char_indices(ended) {
-    if c != '&' and not c.is_space() { continue }
+    if c != '&' and not is_name_space(c) { continue }
 
     if name_key(text[word_start..at]) == "and" {
       parts.push(Span { start: part_start, end: word_start })
