@@ -840,3 +840,41 @@ test "a voter who's only a Braille blank and a control character is refused" wit
   stderr = "jam-bars: b: line 3: the ballot has no voter\n"
   expect_run(ballots, entries, CommandResult { exit_code: 2, stderr }, options)
 }
+
+test "repeats of --categories and --overall add to their lists" with scenarios {
+  options = "--categories Art --overall fun=2 --categories Fun --overall art"
+  entries = "entry,team\nMoth,\nKelp,\n"
+  ballots = """
+    voter,entry,time,fun,art
+    Cy,Moth,2027-01-03T10:00:00Z,5,3
+    Cy,Kelp,2027-01-03T10:00:00Z,2,4
+    Di,Moth,2027-01-03T10:00:00Z,5,3
+    Di,Kelp,2027-01-03T10:00:00Z,2,4
+    Ed,Moth,2027-01-03T10:00:00Z,5,3
+    Ed,Kelp,2027-01-03T10:00:00Z,2,4
+
+    """
+  stdout = """
+    6 ballots: 6 counted, 0 replaced by a later one, 0 for the voter's own team
+
+    Art (overall mean 3.500)
+    Place  Entry  Votes  Average  Score  Plausible
+        1  Kelp       3    4.000  3.688         1*
+        2  Moth       3    3.000  3.313         2*
+    * Fewer than 10 votes, so this range may be too narrow.
+
+    Fun (overall mean 3.500)
+    Place  Entry  Votes  Average  Score  Plausible
+        1  Moth       3    5.000  4.063         1*
+        2  Kelp       3    2.000  2.938         2*
+    * Fewer than 10 votes, so this range may be too narrow.
+
+    Overall (2 × Fun, 1 × Art)
+    Place  Entry  Votes  Average  Score  Plausible
+        1  Moth       3    4.333  3.813         1*
+        2  Kelp       3    2.667  3.188         2*
+    * Fewer than 10 votes, so this range may be too narrow.
+
+    """
+  expect_run(ballots, entries, CommandResult { stdout }, options)
+}
