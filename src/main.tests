@@ -1,4 +1,5 @@
 // These tests run the real main on a simulated machine.
+import random
 import tasks
 import server/scenarios {
   CommandResult, check_concurrent, read_file, run_command, start_command, write_file,
@@ -408,6 +409,59 @@ test "a name may begin with a dash, and the pairs may be in several lists" with 
     usual = run_command("b e")
     write_file("b", ballots_csv.replace("\nbo,", "\n-bo-,").replace("eve,Zinc", "3v3,Zinc"))
     expect run_command("b e --rename {options}") == usual
+  })
+}
+
+// Returns one or more of the items in any order. Now and then, one more makes the list a bad one.
+fn draw_list(items: [Text], edit rng: random.Rng) -> List<Text> {
+  var list = copy items
+  rng.shuffle(edit list)
+  list.truncate(1 + rng.below(list.size))
+  if rng.below(8) == 0 {
+    list.insert(rng.below(list.size + 1), ["", list[0]][rng.below(2)])
+  }
+
+  list
+}
+
+fn any_charts_in(folder: Str) -> List<Text?> {
+  ["fun", "art", "theme", "overall"].map(name => read_file("{folder}/{name}.svg"))
+}
+
+test "a list means the same however it's split across repeats" (seed: Int) with scenarios {
+  var rng = random.new(seed)
+  asked = draw_list(["Fun", "Art", "Theme"], edit rng)
+  lists = [
+    ("--categories", asked),
+    ("--overall", draw_list(asked.map(title => "{title}={1 + rng.below(3)}"), edit rng)),
+    ("--rename", draw_list(["eve=dee", "cy=bo", "ann=Ann B"], edit rng)),
+  ]
+
+  // Each option's pieces stay in order, but they're mixed with the others'.
+  var whole = "", pieces = List<(Int, Text)>()
+  for (option, items) in lists {
+    whole.add(" {option} '{items.join(",")}'")
+    var from = 0, turn = 0
+    while from < items.size {
+      to = from + 1 + rng.below(items.size - from)
+      turn += rng.below(3)
+      pieces.push((turn, "{option} '{items[from..to].join(",")}'"))
+      from = to
+    }
+  }
+
+  split = pieces.sorted_by(piece => piece.0).map(piece => piece.1).join(" ")
+  with_tool(() => {
+    expect run_command("b e --resamples 20 -o split {split}")
+      == run_command("b e --resamples 20 -o whole {whole}")
+    expect any_charts_in("split") == any_charts_in("whole")
+  })
+}
+
+test "the limit of 10 categories is on all of their lists together" with scenarios {
+  with_tool(() => {
+    expect run_command("b e --categories a,b,c,d,e,f --categories g,h,i,j,k")
+      == refusal("--categories: there are more than 10 categories")
   })
 }
 
