@@ -27,6 +27,7 @@ None.
 12. The order of the pairs in `--rename` never changes the standings or a chart.
 13. Swapping one of `'`, `’`, `‘` and `ʼ` for another in a voter's or a member's name never changes
     the standings or a chart.
+14. Splitting a list across repeats of its option never changes the standings or a chart.
 
 ## Other rules
 - A later ballot replaces the whole of an earlier one, so a skip in it withdraws the earlier answer.
@@ -56,7 +57,8 @@ None.
   So if a team's `Ana` is someone else, `Ana=Anna` costs Anna her vote for that entry.
 - Any ballot shows that an OLD is a voter, whether or not it counts. If several OLDs have none, the
   message gives the first.
-- If `--rename` is given more than once, its lists are read as one.
+- A list of categories or weights that begins with a dash has to be joined to its option, as in
+  `--categories=-x`, even in a repeat. A repeat of an option that takes no list replaces its value.
 - A column that's needed is refused if its heading is there twice. Other headings may repeat.
 - A heading with nothing visible in it is blank. The message about a spilled team quotes the first
   cell that spilled.

@@ -28,6 +28,10 @@ Then open charts/fun.svg, charts/art.svg or charts/theme.svg in a browser. The d
 | `--seed N` | 1 | Chooses the resamples. It never changes a score or a place. |
 | `--resamples N` | 1000 | How many times the voters are resampled, from 1 to 100,000. |
 
+If `--categories`, `--overall` or `--rename` is given more than once, its lists are read as one, in
+the order given. So `--overall fun=2 --overall art` is `--overall fun=2,art`. The default categories
+apply only if there's no `--categories`.
+
 It exits with 2 for a bad option or input, and with 3 if it couldn't write its output.
 
 ## Input

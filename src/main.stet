@@ -19,9 +19,10 @@ import ./screening
 data Options {
   ballots: cli.File,  // CSV with the columns voter, entry and time, and one for each category
   entries: cli.File,  // CSV with the columns entry and team
-  out: cli.File?,  // folder for the charts (default: charts)
-  categories: Text = "Fun,Art,Theme",  // the categories to rank, with commas between them
-  overall: Text?,  // also rank by these categories together, with weights, as in fun=2,art
+  out: cli.File?,     // folder for the charts (default: charts)
+  // the categories to rank, with commas between them (default: Fun,Art,Theme)
+  categories: List<Text>,
+  overall: List<Text>,  // also rank by these categories together, with weights, as in fun=2,art
   rename: List<cli.AnyText>,  // correct voters' names, as in jon_42=Jonathan,Ana=Anna
   min_votes: Positive = 3,  // votes that an entry needs to be ranked in a category
   pull: Pull = 5,  // imaginary votes at the overall mean that each entry is given
@@ -64,10 +65,15 @@ fn save_charts(options: Options, all_results: [Results], rules: Rules, plan: Pla
 
 fn chart_path(folder: Path, subject: Subject) -> Path { "{folder}/{chart_file(subject.title())}" }
 
+// A repeated option's lists are read as one, since dropping any of them could change who wins.
+fn whole_list(lists: [Text]) -> Text? {
+  if lists.is_empty() { none } else { lists.join(",") }
+}
+
 // In the order of their tables.
-fn subjects_of(asked: [Category], overall: Text?) -> List<Subject> {
+fn subjects_of(asked: [Category], overall: [Text]) -> List<Subject> {
   var subjects = asked.map(category => Subject.category(category))
-  if overall is some(list) {
+  if whole_list(overall) is some(list) {
     criteria = categories.parse_overall(list, asked) catch e {
       fail Failure.bad_input("--overall: {e}")
     }
@@ -78,10 +84,9 @@ fn subjects_of(asked: [Category], overall: Text?) -> List<Subject> {
   subjects
 }
 
-// If the option is repeated, its lists are joined, since dropping one could change who wins.
 fn renames_of(lists: [cli.AnyText]) -> Renames {
-  if lists.is_empty() { return Renames.empty() }
-  typed = system.raw_name_bytes(lists.map(list => list.text()).join(","))
+  escaped = whole_list(lists.map(list => list.text())) else return Renames.empty()
+  typed = system.raw_name_bytes(escaped)
   joined = typed.utf8() else fail Failure.bad_input("--rename: a name isn't UTF-8")
   renames.parse(joined) catch e { fail Failure.bad_input("--rename: {e}") }
 }
@@ -111,7 +116,7 @@ fn run(options: Options) {
       }
   }
 
-  asked = categories.parse(options.categories) catch e {
+  asked = categories.parse(whole_list(options.categories) else "Fun,Art,Theme") catch e {
     fail Failure.bad_input("--categories: {e}")
   }
 
