@@ -878,3 +878,29 @@ test "repeats of --categories and --overall add to their lists" with scenarios {
     """
   expect_run(ballots, entries, CommandResult { stdout }, options)
 }
+
+test "a mistyped new name is reported, and its vote still counts" with scenarios {
+  options = "--categories Fun --rename jon_42=Jonathon"
+  entries = "entry,team\nMoth,Jonathan\nKelp,\n"
+  ballots = """
+    voter,entry,time,fun
+    Cy,Moth,2027-01-03T10:00:00Z,4
+    Di,Moth,2027-01-03T10:00:00Z,4
+    Ed,Moth,2027-01-03T10:00:00Z,4
+    Jonathan,Kelp,2027-01-03T10:00:00Z,4
+    jon_42,Moth,2027-01-03T10:00:00Z,5
+
+    """
+  stdout = """
+    5 ballots: 5 counted, 0 replaced by a later one, 0 for the voter's own team
+
+    Fun (overall mean 4.200)
+    Place  Entry  Votes  Average  Score  Plausible
+        1  Moth       4    4.250  4.222         1*
+        –  Kelp       1    4.000      –          –
+    * Fewer than 10 votes, so this range may be too narrow.
+
+    """
+  stderr = "jam-bars: warning: --rename: no voter or member matches \"Jonathon\"\n"
+  expect_run(ballots, entries, CommandResult { stdout, stderr }, options)
+}
