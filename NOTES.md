@@ -45,8 +45,10 @@ None.
 - A warning names each unmatched member once, as first written in that team and in that order. Any
   ballot is a match, whatever its entry, and whether or not it counted. `Ann & Bo` is reported as its
   separate members, unless that whole name matches a voter.
-- Warnings come in the order of the entries file, before the standings. A run that's refused for bad
-  input prints none.
+- Warnings come before the standings: those about members in the order of the entries file, and then
+  those about NEWs. A run that's refused for bad input prints none.
+- A warning names each unmatched NEW once, as first written and in that order, without outer spaces or
+  Braille blanks. A NEW gets one even if a team lists its OLD.
 - IŞIK and Işık, or İpek and ipek, are two people, so such a voter can be counted twice, or for their
   own team.
 - A voter's name or a title with nothing visible in it is refused as blank. So a row that has only

@@ -88,7 +88,14 @@ of Ana's and Anna's ballots for an entry counts. Only a whole name matches, whic
 alone. NEW needn't have ballots already, several OLDs may share it, and the order of the pairs doesn't
 matter. The files aren't changed.
 
-A team may list her by either name. She can't vote for it, and there's no warning about her.
+A team may list her by either name. She can't vote for it, and that team gets no warning about her.
+
+A mistyped NEW is taken for someone else, whose vote for her team may count. So each NEW that's the
+voter of no ballot and is on no team, as the two files are written, gets a line after the other
+warnings. That changes no result and no exit code. The limit is that a typo that spells someone
+else's name isn't noticed.
+
+    jam-bars: warning: --rename: no voter or member matches "Jonathon"
 
 The run is refused if an item isn't one pair, if a ballot would be refused for one of the names, or if
 an OLD is listed twice, is also a NEW or is on no ballot. The limit is that a name with `=` in it

@@ -132,12 +132,14 @@ fn run(options: Options) {
     fail Failure.bad_input("{options.ballots.text()}: {e}")
   }
 
+  unmatched_names = corrections.unmatched(written_ballots, written_entries)
   ballots = corrections.correct_ballots(written_ballots) catch e {
     fail Failure.bad_input("--rename: {e}")
   }
 
   entries = corrections.correct_teams(written_entries)
   warnings = report.warnings(ballots, entries, corrections.old_names())
+    + unmatched_names.map(name => report.rename_warning(name))
   screened = screening.screen(ballots, entries)
   rules = Rules { min_votes: options.min_votes, pull: options.pull }
   plan = Plan { seed: options.seed, resamples: options.resamples }

@@ -391,7 +391,11 @@ test "a renamed member can't vote for their team, whichever name it has" with sc
     ran = run_command("b e --rename 'jon_42=Jonathan,Jon & Al=Jonathan'")
     expect ran.stdout.lines()[0]
       == "3 ballots: 1 counted, 1 replaced by a later one, 1 for the voter's own team"
-    expect ran.stderr == "" and read_file("b") == ballots
+
+    // The team is never warned of, but the new name is if neither file has it.
+    warning = "jam-bars: warning: --rename: no voter or member matches \"Jonathan\"\n"
+    expect ran.stderr == if member == "Jonathan" or voter == "Jonathan" { "" } else { warning }
+    expect read_file("b") == ballots
   })
 }
 

@@ -1,17 +1,19 @@
 // The corrections to voters' names that the organizers list on the command line.
 import unicode
 import ./jam { Ballot, Entry }
-import ./names { Person, person, separates_names }
+import ./names { Person, person, separates_names, trim_name }
 import ./screening
-import ./team { Team }
+import ./team { Team, Voters }
 
 pub type Renames { by_old_name: Map<Person, Rename> }
   // No new name is an old one, so no pair can act on what another did.
   claim every _, rename in @by_old_name { not @by_old_name.has(rename.new_name) }
 
 data Rename {
-  written: Text,  // The old name as it was typed, for messages.
   new_name: Person,
+  // The two names as they were typed, for messages.
+  written_old: Text,
+  written_new: Text,
 }
 
 pub fn Renames.empty() -> Renames { Renames { by_old_name: Map() } }
@@ -50,12 +52,16 @@ pub fn parse(list: Str) -> Renames {
       else fail Problem.not_a_pair(unicode.trim(item))
     old_name = parse_name(left)
     if by_old_name.has(old_name) { fail Problem.repeated(left) }
-    by_old_name[old_name] = Rename { written: left, new_name: parse_name(right) }
+    by_old_name[old_name] = Rename {
+      new_name: parse_name(right),
+      written_old: left,
+      written_new: trim_name(right),
+    }
   }
 
   // With a chain such as a=b,b=c, it would matter which pair came first.
   for _, rename in by_old_name {
-    if by_old_name.get(rename.new_name) is some(next) { fail Problem.old_and_new(next.written) }
+    if by_old_name.get(rename.new_name) is some(next) { fail Problem.old_and_new(next.written_old) }
   }
 
   Renames { by_old_name }
@@ -64,6 +70,24 @@ pub fn parse(list: Str) -> Renames {
 fn parse_name(name: Str) -> Person {
   if name.chars.any(separates_names) { fail Problem.several_names(name) }
   person(name) else fail Problem.blank_name
+}
+
+// Returns the new names that are on no ballot and no team, each once, as they're first written and
+// in that order. Ask before the ballots and teams are corrected, which adds the new names.
+pub fn Renames.unmatched(self, ballots: [Ballot], entries: [Entry]) -> List<Text> {
+  var new_names = Map<Person, Text>(), voters = Voters()
+  for _, rename in @by_old_name {
+    _ = new_names.get_or_insert(rename.new_name, rename.written_new)
+    voters.add(rename.new_name)
+  }
+
+  var matched = Set.of(entries.flat_map(entry => entry.team.named(voters)))
+  for ballot in ballots {
+    if new_names.has(ballot.voter) { _ = matched.add(ballot.voter) }
+  }
+
+  new_names.retain((name, _) => not matched.has(name))
+  new_names.values()
 }
 
 // Whose ballots those under this name are.
@@ -100,7 +124,7 @@ pub fn Renames.correct_ballots(self, take ballots: List<Ballot>) -> List<Ballot>
   }
 
   for old_name, rename in @by_old_name {
-    if not found.has(old_name) { fail Problem.no_ballot(rename.written) }
+    if not found.has(old_name) { fail Problem.no_ballot(rename.written_old) }
   }
 
   ballots

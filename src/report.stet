@@ -23,6 +23,10 @@ pub fn warnings(ballots: [Ballot], entries: [Entry], old_names: [Person] = []) -
   lines
 }
 
+pub fn rename_warning(new_name: Str) -> Text {
+  "--rename: no voter or member matches \"{new_name}\""
+}
+
 pub fn summary(screened: Screened) -> Text {
   total = screened.counted.size + screened.own_team + screened.replaced
   "{total.with_noun("ballot", "ballots")}: {screened.counted.size.with_commas()} counted, "

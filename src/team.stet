@@ -54,6 +54,18 @@ pub fn Team.unmatched(self, voters: Voters) -> List<Text> {
   unmatched
 }
 
+// Returns those of the voters whom the team names as it was written, perhaps more than once. For
+// many voters, that's quicker than asking `has` of each.
+pub fn Team.named(self, voters: Voters) -> List<Person> {
+  var found = List<Person>()
+  for length, named in voters.by_part_count {
+    runs = @phrases.flat_map(phrase => phrase.runs(length).filter_map(person))
+    found.append(runs.filter(name => named.has(name)))
+  }
+
+  found
+}
+
 // What a team has between two commas, semicolons or line breaks. Its joiners cut it into parts.
 data Phrase { written: Text, parts: List<Span> }
 

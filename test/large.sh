@@ -36,9 +36,15 @@ done
 { echo $header; awk 'NR <= 20000 && NR % 2 { printf "typo-" } { print }' rows; } > typos.csv
 pairs=$(awk 'BEGIN { for (v = 0; v < 1000; v++) printf "%stypo-v%d=v%d", v ? "," : "", v, v }')
 "$PROGRAM" typos.csv entries.csv --seed 9 --overall theme,fun=3 --rename "$pairs" -o renamed \
-  > renamed.txt
+  > renamed.txt 2> warnings.txt
+test ! -s warnings.txt
 cmp forward.txt renamed.txt
 diff -r forward renamed
+
+# Each of 1,000 mistyped new names is reported.
+"$PROGRAM" typos.csv entries.csv --resamples 1 --rename "$(echo "$pairs" | sed 's/=v/=w/g')" \
+  > /dev/null 2> warnings.txt
+test "$(grep -c 'no voter or member matches "w' warnings.txt)" = 1000
 
 # Ten categories at the largest pull and weights need scores of some 400 bits. Each holds the fun
 # ratings, so their overall has to have one category's rows, with the same ties and ranges.
