@@ -179,8 +179,12 @@ These are only tested:
 - Reading the options and the files, splitting teams and matching names, which decides who is the
   same voter, who is on a team and who is named in a warning. That includes which lists of categories
   and weights are refused, and that each table is given the ones that were asked for.
-- Reading the pairs of `--rename`, which lists of them are well-formed, and that their order changes
-  no standings or chart.
+- That swapping a name's apostrophes, or splitting a list across repeats of its option, changes no
+  standings or chart. Which characters match an apostrophe, a space or nothing is tried for all of
+  Unicode.
+- Refusing a team that spilled into another column.
+- Reading the pairs of `--rename`, which lists of them are well-formed, that their order changes no
+  standings or chart, and which NEWs get a warning.
 - Each resample: drawing its voters by your seed, adding up their votes, and ranking them with your
   pull and weights. The ranking itself is proved (src/ranking.stet), but not what it's handed.
 - That the same ballots and seed give the same output.
