@@ -14,10 +14,11 @@ pub fn person(name: Str) -> Person? {
 pub fn name_key(name: Str) -> Text {
   // The apostrophes come last, since ignoring case turns ŉ into one and an n.
   plain = plain_name(name)
-  if plain.is_ascii() { plain } else { unicode.split_where(plain, is_apostrophe).join("'") }
+  if plain.is_ascii() or not plain.chars.any(is_curly_apostrophe) { return plain }
+  unicode.split_where(plain, is_curly_apostrophe).join("'")
 }
 
-fn is_apostrophe(c: Char) -> Bool { c is '\'' | '\u{2018}' | '\u{2019}' | '\u{2bc}' }
+fn is_curly_apostrophe(c: Char) -> Bool { c is '\u{2018}' | '\u{2019}' | '\u{2bc}' }
 
 // The name in lower case, without what an organizer couldn't see to correct: invisible characters,
 // and which spaces come between two words. A message shows this in place of a key.
