@@ -1,5 +1,5 @@
 // Whole runs, with the answers that the project's owner gave for them.
-import server/scenarios { CommandResult, run_command }
+import server/scenarios { CommandResult, read_file, run_command }
 import ./main
 
 fn expect_run(ballots: Str, entries: Str, expected: CommandResult, options: Str = "") {
@@ -903,4 +903,190 @@ test "a mistyped new name is reported, and its vote still counts" with scenarios
     """
   stderr = "jam-bars: warning: --rename: no voter or member matches \"Jonathon\"\n"
   expect_run(ballots, entries, CommandResult { stdout, stderr }, options)
+}
+
+test "titles are listed without regard to case, but by the apostrophes they have" with scenarios {
+  options = "--categories Fun"
+  entries =
+    "entry,team\nZinc,\nDon’t Blink,\nDon't Look,\nbus,\nIt’s Dark,\nIt's Late,\naxle,\nKelp,\n"
+  ballots = """
+    voter,entry,time,fun
+    Cy,Zinc,2027-01-03T10:00:00Z,4
+    Cy,Don’t Blink,2027-01-03T10:00:00Z,4
+    Cy,Don't Look,2027-01-03T10:00:00Z,4
+    Cy,bus,2027-01-03T10:00:00Z,4
+    Di,Zinc,2027-01-03T10:00:00Z,4
+    Di,Don’t Blink,2027-01-03T10:00:00Z,4
+    Di,Don't Look,2027-01-03T10:00:00Z,4
+    Di,bus,2027-01-03T10:00:00Z,4
+    Ed,Zinc,2027-01-03T10:00:00Z,4
+    Ed,Don’t Blink,2027-01-03T10:00:00Z,4
+    Ed,Don't Look,2027-01-03T10:00:00Z,4
+    Ed,bus,2027-01-03T10:00:00Z,4
+
+    """
+  stdout = """
+    12 ballots: 12 counted, 0 replaced by a later one, 0 for the voter's own team
+
+    Fun (overall mean 4.000)
+    Place  Entry        Votes  Average  Score  Plausible
+       =1  bus              3    4.000  4.000         1*
+       =1  Don't Look       3    4.000  4.000         1*
+       =1  Don’t Blink      3    4.000  4.000         1*
+       =1  Zinc             3    4.000  4.000         1*
+        –  axle             0        –      –          –
+        –  It's Late        0        –      –          –
+        –  It’s Dark        0        –      –          –
+        –  Kelp             0        –      –          –
+    * Fewer than 10 votes, so this range may be too narrow.
+
+    """
+  expect_run(ballots, entries, CommandResult { stdout }, options)
+}
+
+test "a second --pull replaces the first" with scenarios {
+  options = "--categories Fun --pull 1 --pull 4"
+  entries = "entry,team\nLucky,\nLoved,\nDull,\n"
+  ballots = """
+    voter,entry,time,fun
+    v0,Lucky,2027-01-03T10:00:00Z,5
+    v1,Lucky,2027-01-03T10:00:00Z,5
+    v2,Lucky,2027-01-03T10:00:00Z,5
+    v0,Loved,2027-01-03T10:00:00Z,4
+    v1,Loved,2027-01-03T10:00:00Z,5
+    v2,Loved,2027-01-03T10:00:00Z,4
+    v3,Loved,2027-01-03T10:00:00Z,5
+    v4,Loved,2027-01-03T10:00:00Z,4
+    v5,Loved,2027-01-03T10:00:00Z,5
+    v6,Loved,2027-01-03T10:00:00Z,4
+    v7,Loved,2027-01-03T10:00:00Z,5
+    v8,Loved,2027-01-03T10:00:00Z,4
+    v9,Loved,2027-01-03T10:00:00Z,5
+    v10,Loved,2027-01-03T10:00:00Z,4
+    v11,Loved,2027-01-03T10:00:00Z,5
+    v0,Dull,2027-01-03T10:00:00Z,1
+    v1,Dull,2027-01-03T10:00:00Z,1
+    v2,Dull,2027-01-03T10:00:00Z,1
+    v3,Dull,2027-01-03T10:00:00Z,1
+    v4,Dull,2027-01-03T10:00:00Z,1
+    v5,Dull,2027-01-03T10:00:00Z,1
+    v6,Dull,2027-01-03T10:00:00Z,1
+    v7,Dull,2027-01-03T10:00:00Z,1
+    v8,Dull,2027-01-03T10:00:00Z,1
+    v9,Dull,2027-01-03T10:00:00Z,1
+    v10,Dull,2027-01-03T10:00:00Z,1
+    v11,Dull,2027-01-03T10:00:00Z,1
+
+    """
+  stdout = """
+    27 ballots: 27 counted, 0 replaced by a later one, 0 for the voter's own team
+
+    Fun (overall mean 3.000)
+    Place  Entry  Votes  Average  Score  Plausible
+        1  Loved     12    4.500  4.125        1–2
+        2  Lucky      3    5.000  3.857       1–2*
+        3  Dull      12    1.000  1.500          3
+    * Fewer than 10 votes, so this range may be too narrow.
+
+    """
+  expect_run(ballots, entries, CommandResult { stdout }, options)
+}
+
+test "a spreadsheet's export is read by its headings, and its times exactly" with scenarios {
+  options = "--categories Fun"
+  entries = "entry,team\nMoth,\n"
+  rows = """
+    Fun,Why?,Time,Entry,Why?,Voter
+    5,"Short, sweet",2027-01-03T12:00:00Z,Moth,,Cy
+    1,,2027-01-03T13:30:00+02:00,Moth,,Cy
+    4,,2027-01-03T10:00:00.000000002Z,Moth,,Di
+    1,,2027-01-03T10:00:00.000000001Z,Moth,,Di
+    2,,2027-01-03 10:00:00,Moth,,Ed
+    1,,2027-01-03T10:30:00+01:00,Moth,,Ed
+
+    """
+  ballots = "\u{feff}" + rows.replace("\n", "\r\n")
+  stdout = """
+    6 ballots: 3 counted, 3 replaced by a later one, 0 for the voter's own team
+
+    Fun (overall mean 3.667)
+    Place  Entry  Votes  Average  Score  Plausible
+        1  Moth       3    3.667  3.667         1*
+    * Fewer than 10 votes, so this range may be too narrow.
+
+    """
+  expect_run(ballots, entries, CommandResult { stdout }, options)
+}
+
+test "a new name is reported after the members, even if a team lists its old one" with scenarios {
+  options = "--categories Fun --rename Ana=Anna"
+  entries = "entry,team\nMoth,Ana & Jon\n"
+  ballots = """
+    voter,entry,time,fun
+    Ana,Moth,2027-01-03T10:00:00Z,5
+    Cy,Moth,2027-01-03T10:00:00Z,4
+    Di,Moth,2027-01-03T10:00:00Z,3
+    Ed,Moth,2027-01-03T10:00:00Z,3
+
+    """
+  stdout = """
+    4 ballots: 3 counted, 0 replaced by a later one, 1 for the voter's own team
+
+    Fun (overall mean 3.333)
+    Place  Entry  Votes  Average  Score  Plausible
+        1  Moth       3    3.333  3.333         1*
+    * Fewer than 10 votes, so this range may be too narrow.
+
+    """
+  stderr = """
+    jam-bars: warning: no voter matches "Jon" of "Moth"
+    jam-bars: warning: --rename: no voter or member matches "Anna"
+
+    """
+  expect_run(ballots, entries, CommandResult { stdout, stderr }, options)
+}
+
+test "a new name with a joiner matches a run of members" with scenarios {
+  options = "--categories Fun --rename 'rd_7=R&D'"
+  entries = "entry,team\nMoth,Sandy and R&D\nKelp,\n"
+  ballots = """
+    voter,entry,time,fun
+    rd_7,Moth,2027-01-03T10:00:00Z,5
+    rd_7,Kelp,2027-01-03T10:00:00Z,2
+    Sandy,Kelp,2027-01-03T10:00:00Z,2
+    Cy,Kelp,2027-01-03T10:00:00Z,2
+    Cy,Moth,2027-01-03T10:00:00Z,4
+
+    """
+  stdout = """
+    5 ballots: 4 counted, 0 replaced by a later one, 1 for the voter's own team
+
+    Fun (overall mean 2.500)
+    Place  Entry  Votes  Average  Score  Plausible
+        1  Kelp       3    2.000  2.313         1*
+        –  Moth       1    4.000      –          –
+    * Fewer than 10 votes, so this range may be too narrow.
+
+    """
+  expect_run(ballots, entries, CommandResult { stdout }, options)
+}
+
+test "a bad rating names its category in lower case, with its own apostrophe" with scenarios {
+  entries = "entry,team\nMoth,\n"
+  ballots = "voter,entry,time,Judge's Pick\nCy,Moth,2027-01-03T10:00:00Z,0\n"
+  stderr = "jam-bars: b: line 2: expected 1 to 5 or an empty cell for judge’s pick, but got \"0\"\n"
+  scenarios.run(main.main, autostart: false, files: [("b", ballots), ("e", entries)], () => {
+    expect run_command("b e --categories 'Judge’s Pick'") == CommandResult { exit_code: 2, stderr }
+    expect read_file("charts/judge’s-pick.svg") is none
+  })
+}
+
+test "ballots in a file called fun.svg are left as they were" with scenarios {
+  entries = "entry,team\nMoth,\n"
+  ballots = "voter,entry,time,fun\nCy,Moth,2027-01-03T10:00:00Z,4\n"
+  stderr = "jam-bars: fun.svg would overwrite an input\n"
+  scenarios.run(main.main, autostart: false, files: [("fun.svg", ballots), ("e", entries)], () => {
+    expect run_command("fun.svg e --categories Fun -o .") == CommandResult { exit_code: 2, stderr }
+    expect read_file("fun.svg") == ballots
+  })
 }
