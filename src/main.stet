@@ -14,6 +14,7 @@ import ./resampling { Plan, Resamples }
 import ./results { Results }
 import ./score { Positive, Pull }
 import ./screening
+import ./warnings
 
 // Ranks a game jam's entries in each of its categories, and saves a chart for each.
 data Options {
@@ -132,14 +133,12 @@ fn run(options: Options) {
     fail Failure.bad_input("{options.ballots.text()}: {e}")
   }
 
-  unmatched_names = corrections.unmatched(written_ballots, written_entries)
+  warning_lines = warnings.of(written_ballots, written_entries, corrections)
   ballots = corrections.correct_ballots(written_ballots) catch e {
     fail Failure.bad_input("--rename: {e}")
   }
 
   entries = corrections.correct_teams(written_entries)
-  warnings = report.warnings(ballots, entries, corrections.old_names())
-    + unmatched_names.map(name => report.rename_warning(name))
   screened = screening.screen(ballots, entries)
   rules = Rules { min_votes: options.min_votes, pull: options.pull }
   plan = Plan { seed: options.seed, resamples: options.resamples }
@@ -150,7 +149,7 @@ fn run(options: Options) {
   }
 
   // These wait until now, since saving can still refuse the input, and a refused run prints none.
-  for warning in warnings {
+  for warning in warning_lines {
     Log.line("jam-bars: warning: {system.unquoted_line(warning)}")
   }
 

@@ -3,7 +3,7 @@ import unicode
 import ./jam { Ballot, Entry }
 import ./names { Person, person, separates_names, trim_name }
 import ./screening
-import ./team { Team, Voters }
+import ./team { Team }
 
 pub type Renames { by_old_name: Map<Person, Rename> }
   // No new name is an old one, so no pair can act on what another did.
@@ -18,7 +18,15 @@ data Rename {
 
 pub fn Renames.empty() -> Renames { Renames { by_old_name: Map() } }
 
-pub fn Renames.old_names(self) -> List<Person> { @by_old_name.keys() }
+// Returns each new name with the way that it's first written, in that order.
+pub fn Renames.new_names(self) -> Map<Person, Text> {
+  var new_names = Map<Person, Text>()
+  for _, rename in @by_old_name {
+    _ = new_names.get_or_insert(rename.new_name, rename.written_new)
+  }
+
+  new_names
+}
 
 pub type Problem =
   | empty_item
@@ -70,24 +78,6 @@ pub fn parse(list: Str) -> Renames {
 fn parse_name(name: Str) -> Person {
   if name.chars.any(separates_names) { fail Problem.several_names(name) }
   person(name) else fail Problem.blank_name
-}
-
-// Returns the new names that are on no ballot and no team, each once, as they're first written and
-// in that order. Ask before the ballots and teams are corrected, which adds the new names.
-pub fn Renames.unmatched(self, ballots: [Ballot], entries: [Entry]) -> List<Text> {
-  var new_names = Map<Person, Text>(), voters = Voters()
-  for _, rename in @by_old_name {
-    _ = new_names.get_or_insert(rename.new_name, rename.written_new)
-    voters.add(rename.new_name)
-  }
-
-  var matched = Set.of(entries.flat_map(entry => entry.team.named(voters)))
-  for ballot in ballots {
-    if new_names.has(ballot.voter) { _ = matched.add(ballot.voter) }
-  }
-
-  new_names.retain((name, _) => not matched.has(name))
-  new_names.values()
 }
 
 // Whose ballots those under this name are.

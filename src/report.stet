@@ -1,31 +1,7 @@
-// The warnings and the standings as plain text.
+// The count of ballots and the standings as plain text.
 import unicode
-import ./jam { Ballot, Entry }
-import ./names { Person }
 import ./results { Results, absent, average_label }
 import ./screening { Screened }
-import ./team { Voters }
-
-// `ballots` holds every ballot in the file, since one that doesn't count still matches its voter.
-// So do `old_names`, which were on the ballots before they were corrected.
-pub fn warnings(ballots: [Ballot], entries: [Entry], old_names: [Person] = []) -> List<Text> {
-  var voters = Voters()
-  for ballot in ballots { voters.add(ballot.voter) }
-  for name in old_names { voters.add(name) }
-
-  var lines = List<Text>()
-  for entry in entries {
-    quoted = entry.team.unmatched(voters).map(name => "\"{name}\"")
-    if quoted.is_empty() { continue }
-    lines.push("no voter matches {quoted.join(", ")} of \"{entry.title}\"")
-  }
-
-  lines
-}
-
-pub fn rename_warning(new_name: Str) -> Text {
-  "--rename: no voter or member matches \"{new_name}\""
-}
 
 pub fn summary(screened: Screened) -> Text {
   total = screened.counted.size + screened.own_team + screened.replaced

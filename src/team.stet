@@ -25,27 +25,32 @@ pub fn Team.has(self, voter: Person) -> Bool {
   length > 1 and @phrases.any(phrase => phrase.runs(length).any(run => person(run) == voter))
 }
 
-// Adds just this name, even if it has a joiner in it. `unmatched` never lists it.
+// Adds just this name, even if it has a joiner in it. The two searches below go by what was
+// written, so they never find it.
 pub fn Team.add(edit self, member: Person) {
   claim every name: Person { @has(name) == (name == member or (old self).has(name)) }
 
   _ = @members.add(member)
 }
 
-// Everyone who cast a ballot. A run of parts can only match a name that has as many.
-pub type Voters { by_part_count: Map<Size, Set<Person>> }
+// Names to search teams for. A run of parts can only match a name that has as many.
+pub type NameIndex { by_part_count: Map<Size, Set<Person>> }
 
-pub fn Voters.new() -> Voters { Voters { by_part_count: Map() } }
+pub fn NameIndex.new(listed: [Person]) -> NameIndex {
+  var by_part_count = Map<Size, Set<Person>>()
+  for name in listed {
+    _ = by_part_count.get_or_insert(part_count(name), Set()).add(name)
+  }
 
-pub fn Voters.add(edit self, voter: Person) {
-  _ = @by_part_count.get_or_insert(part_count(voter), Set()).add(voter)
+  NameIndex { by_part_count }
 }
 
-// Returns the members who match no voter, each once, as they're first written and in that order.
-pub fn Team.unmatched(self, voters: Voters) -> List<Text> {
+// Returns the members who match none of the names, each once, as they're first written and in that
+// order.
+pub fn Team.unmatched_members(self, index: NameIndex) -> List<Text> {
   var unmatched = List<Text>(), seen = Set<Person>()
   for phrase in @phrases {
-    for part in phrase.unmatched_parts(voters) {
+    for part in phrase.unmatched_parts(index) {
       member = person(part) else continue
       if seen.add(member) { unmatched.push(trim_name(part)) }
     }
@@ -54,16 +59,15 @@ pub fn Team.unmatched(self, voters: Voters) -> List<Text> {
   unmatched
 }
 
-// Returns those of the voters whom the team names as it was written, perhaps more than once. For
-// many voters, that's quicker than asking `has` of each.
-pub fn Team.named(self, voters: Voters) -> List<Person> {
-  var found = List<Person>()
-  for length, named in voters.by_part_count {
-    runs = @phrases.flat_map(phrase => phrase.runs(length).filter_map(person))
-    found.append(runs.filter(name => named.has(name)))
+// Returns those of the names that the team lists, perhaps more than once. For many names, that's
+// quicker than asking `has` of each.
+pub fn Team.matched_names(self, index: NameIndex) -> List<Person> {
+  var matched = List<Person>()
+  for phrase in @phrases {
+    phrase.for_each_match(index, (name, _, _) => matched.push(name))
   }
 
-  found
+  matched
 }
 
 // What a team has between two commas, semicolons or line breaks. Its joiners cut it into parts.
@@ -84,16 +88,19 @@ fn Phrase.runs(self, length: Int) -> List<Str> {
   runs
 }
 
-// Returns the parts that aren't in any run that names a voter.
-fn Phrase.unmatched_parts(self, voters: Voters) -> List<Str> {
-  var is_matched = List.filled(@parts.size, false)
-  for length, named in voters.by_part_count {
+// Passes on each run that matches one of the names: that name, the run's first part and its length.
+fn Phrase.for_each_match(self, index: NameIndex, handle: fn(Person, Size, Size)) {
+  for length, wanted in index.by_part_count {
     for first, run in @runs(length) {
-      if person(run) is some(name) and named.has(name) {
-        is_matched[first..first + length].fill(true)
-      }
+      if person(run) is some(name) and wanted.has(name) { handle(name, first, length) }
     }
   }
+}
+
+// Returns the parts that aren't in any run that matches one of the names.
+fn Phrase.unmatched_parts(self, index: NameIndex) -> List<Str> {
+  var is_matched = List.filled(@parts.size, false)
+  @for_each_match(index, (_, first, length) => is_matched[first..first + length].fill(true))
 
   var unmatched = List<Str>()
   for at, part in @runs(1) {

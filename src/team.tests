@@ -1,8 +1,9 @@
 import random
 import ./input
-import ./report
+import ./renames { Renames }
 import ./screening
 import ./samples { art, fun, theme }
+import ./warnings
 
 fn is_on(written: Str, voter: Str) -> Bool {
   Team(written).has(person(voter) else panic("the name is blank"))
@@ -95,12 +96,10 @@ test "just the members who cast no ballot at all are reported" (seed: Int) {
     .flat_map(member => member.replace(" and ", "&").split('&').map(part => "\"{part.trim()}\""))
   line = "no voter matches {Set.of(absent).keys().join(", ")} of \"Moth\""
   expected: List<Text> = if absent.is_empty() { [] } else { [line] }
-  expect report.warnings(input.read_ballots(header + rows, entries, [fun, art, theme]), entries)
-    == expected
+  ballots = input.read_ballots(header + rows, entries, [fun, art, theme])
+  expect warnings.of(ballots, entries, Renames.empty()) == expected
 }
 
 test "a whole name's match doesn't cover a member who is also listed apart from it" {
-  var voters = Voters()
-  voters.add(Person("r&d"))
-  expect Team("R&D;Jo  Ray;D").unmatched(voters) == ["Jo  Ray", "D"]
+  expect Team("R&D;Jo  Ray;D").unmatched_members(NameIndex([Person("r&d")])) == ["Jo  Ray", "D"]
 }

@@ -1,0 +1,47 @@
+// Finds the names that may be mistyped. A warning changes no result, since a member may just not
+// have voted, and a new name may be meant.
+import ./jam { Ballot, Entry }
+import ./names { Person }
+import ./renames { Renames }
+import ./team { NameIndex }
+
+// Returns the warnings in the order that they're printed. It takes the ballots and the entries as
+// they were written, with every ballot in the file, since one that doesn't count still has a voter.
+pub fn of(ballots: [Ballot], entries: [Entry], corrections: Renames) -> List<Text> {
+  var voters = Set<Person>()
+  for ballot in ballots { _ = voters.add(ballot.voter) }
+
+  new_names = corrections.new_names()
+  about_members(entries, voters.keys() + new_names.keys())
+    + about_new_names(new_names, voters, entries)
+}
+
+// A line for each team that has members who match none of the names that voters go by.
+fn about_members(entries: [Entry], voter_names: [Person]) -> List<Text> {
+  known = NameIndex(voter_names)
+  var lines = List<Text>()
+  for entry in entries {
+    quoted = entry.team.unmatched_members(known).map(name => "\"{name}\"")
+    if quoted.is_empty() { continue }
+    lines.push("no voter matches {quoted.join(", ")} of \"{entry.title}\"")
+  }
+
+  lines
+}
+
+// A line for each new name that's on no ballot and no team.
+fn about_new_names(
+  new_names: Map<Person, Text>,
+  voters: Set<Person>,
+  entries: [Entry],
+) -> List<Text> {
+  wanted = NameIndex(new_names.keys())
+  members = Set.of(entries.flat_map(entry => entry.team.matched_names(wanted)))
+  var lines = List<Text>()
+  for name, written in new_names {
+    if voters.has(name) or members.has(name) { continue }
+    lines.push("--rename: no voter or member matches \"{written}\"")
+  }
+
+  lines
+}
