@@ -8,6 +8,8 @@ pub type Rating = u8 where 1 <= it <= 5
 
 pub const ratings: [Rating; 5] = [1, 2, 3, 4, 5]
 
+pub data Jam { entries: List<Entry>, ballots: List<Ballot> }
+
 pub data Entry { title: Text, team: Team }
 
 pub data Ballot {

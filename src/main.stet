@@ -7,13 +7,14 @@ import system
 import ./categories { Category, Subject, chart_file }
 import ./chart
 import ./input
+import ./jam { Jam }
 import ./ranking { Rules }
 import ./renames { Renames }
 import ./report
 import ./resampling { Plan, Resamples }
 import ./results { Results }
 import ./score { Positive, Pull }
-import ./screening
+import ./screening { Screened }
 import ./warnings
 
 // Ranks a game jam's entries in each of its categories, and saves a chart for each.
@@ -42,54 +43,21 @@ Options is cli.Cli {
 
 type Failure = bad_input(Text) | write_failed(Text)
 
-fn read_text(file: cli.File) -> Text {
-  io.read_text(file.path()) catch e { fail Failure.bad_input(e.unquoted()) }
-}
-
-fn save_charts(options: Options, all_results: [Results], rules: Rules, plan: Plan) {
-  folder: Path = options.out?.path() else "charts"
-  io.make_folders(folder)
-  _lock = io.lock("{folder}/")  // Two runs at once mustn't leave a mix of their charts.
-
-  for shown in all_results {
-    path = chart_path(folder, shown.subject)
-    if io.is_same_file(path, options.ballots.path())
-        or io.is_same_file(path, options.entries.path()) {
-      fail Failure.bad_input("{chart_file(shown.subject.title())} would overwrite an input")
+fn main() -> u8 {
+  options = cli.read<Options>("jam-bars") catch e { return cli.report(e) }
+  run(options) catch failure {
+    return match failure {
+      :bad_input(message) => report_error(2, message)
+      :write_failed(message) => report_error(3, message)
     }
   }
 
-  for shown in all_results {
-    io.save(chart_path(folder, shown.subject), chart.draw(shown, rules, plan))
-  }
+  0
 }
 
-fn chart_path(folder: Path, subject: Subject) -> Path { "{folder}/{chart_file(subject.title())}" }
-
-// A repeated option's lists are read as one, since dropping any of them could change who wins.
-fn whole_list(lists: [Text]) -> Text? {
-  if lists.is_empty() { none } else { lists.join(",") }
-}
-
-// In the order of their tables.
-fn subjects_of(asked: [Category], overall: [Text]) -> List<Subject> {
-  var subjects = asked.map(category => Subject.category(category))
-  if whole_list(overall) is some(list) {
-    criteria = categories.parse_overall(list, asked) catch e {
-      fail Failure.bad_input("--overall: {e}")
-    }
-
-    subjects.push(:overall(criteria))
-  }
-
-  subjects
-}
-
-fn renames_of(lists: [cli.AnyText]) -> Renames {
-  escaped = whole_list(lists.map(list => list.text())) else return Renames.empty()
-  typed = system.raw_name_bytes(escaped)
-  joined = typed.utf8() else fail Failure.bad_input("--rename: a name isn't UTF-8")
-  renames.parse(joined) catch e { fail Failure.bad_input("--rename: {e}") }
+// Prints the message on standard error, with any control characters escaped, and returns the code.
+fn report_error(exit_code: u8, message: Str) -> u8 {
+  io.report(exit_code, "jam-bars: {system.unquoted_line(message)}")
 }
 
 fn run(options: Options) {
@@ -117,63 +85,123 @@ fn run(options: Options) {
       }
   }
 
-  asked = categories.parse(whole_list(options.categories) else "Fun,Art,Theme") catch e {
-    fail Failure.bad_input("--categories: {e}")
-  }
-
+  asked = categories_of(options.categories)
   subjects = subjects_of(asked, options.overall)
   corrections = renames_of(options.rename)
+  written = read_jam(options, asked)
+  warning_lines = warnings.of(written, corrections)
+  judged = judge(correct_names(written, corrections), subjects, options)
+
+  // Saving can still refuse the input, and a refused run prints no warning, so it comes first.
+  save_charts(options, judged) catch io.Error(e) { fail Failure.write_failed(e.unquoted()) }
+  print_warnings(warning_lines)
+  print_standings(judged)
+}
+
+// A repeated option's lists are read as one, since dropping any of them could change who wins.
+fn whole_list(lists: [Text]) -> Text? {
+  if lists.is_empty() { none } else { lists.join(",") }
+}
+
+fn categories_of(lists: [Text]) -> List<Category> {
+  categories.parse(whole_list(lists) else "Fun,Art,Theme") catch e {
+    fail Failure.bad_input("--categories: {e}")
+  }
+}
+
+// In the order of their tables.
+fn subjects_of(asked: [Category], overall: [Text]) -> List<Subject> {
+  var subjects = asked.map(category => Subject.category(category))
+  if whole_list(overall) is some(list) {
+    criteria = categories.parse_overall(list, asked) catch e {
+      fail Failure.bad_input("--overall: {e}")
+    }
+
+    subjects.push(:overall(criteria))
+  }
+
+  subjects
+}
+
+fn renames_of(lists: [cli.AnyText]) -> Renames {
+  escaped = whole_list(lists.map(list => list.text())) else return Renames.empty()
+
+  // An argument's bytes that aren't UTF-8 arrive as escapes, which would pass for a name that
+  // nobody has. Going back to the bytes that were typed lets such a name be refused.
+  typed = system.raw_name_bytes(escaped)
+  joined = typed.utf8() else fail Failure.bad_input("--rename: a name isn't UTF-8")
+  renames.parse(joined) catch e { fail Failure.bad_input("--rename: {e}") }
+}
+
+fn read_jam(options: Options, asked: [Category]) -> Jam {
   entries_text = read_text(options.entries)
-  written_entries = input.read_entries(entries_text) catch e {
+  entries = input.read_entries(entries_text) catch e {
     fail Failure.bad_input("{options.entries.text()}: {e}")
   }
 
   ballots_text = read_text(options.ballots)
-  written_ballots = input.read_ballots(ballots_text, written_entries, asked) catch e {
+  ballots = input.read_ballots(ballots_text, entries, asked) catch e {
     fail Failure.bad_input("{options.ballots.text()}: {e}")
   }
 
-  warning_lines = warnings.of(written_ballots, written_entries, corrections)
-  ballots = corrections.correct_ballots(written_ballots) catch e {
+  Jam { entries, ballots }
+}
+
+fn read_text(file: cli.File) -> Text {
+  io.read_text(file.path()) catch e { fail Failure.bad_input(e.unquoted()) }
+}
+
+fn correct_names(take written: Jam, corrections: Renames) -> Jam {
+  ballots = corrections.correct_ballots(take written.ballots) catch e {
     fail Failure.bad_input("--rename: {e}")
   }
 
-  entries = corrections.correct_teams(written_entries)
-  screened = screening.screen(ballots, entries)
+  Jam { entries: corrections.correct_teams(take written.entries), ballots }
+}
+
+// All that the standings and the charts show.
+data Judged { screened: Screened, rules: Rules, plan: Plan, tables: List<Results> }
+
+fn judge(corrected: Jam, subjects: [Subject], options: Options) -> Judged {
+  screened = screening.screen(corrected.ballots, corrected.entries)
   rules = Rules { min_votes: options.min_votes, pull: options.pull }
   plan = Plan { seed: options.seed, resamples: options.resamples }
-  all_results = subjects.map(subject => results.of(screened.counted, entries, subject, rules, plan))
+  tables = subjects.map(subject => {
+    results.of(screened.counted, corrected.entries, subject, rules, plan)
+  })
 
-  save_charts(options, all_results, rules, plan) catch io.Error(e) {
-    fail Failure.write_failed(e.unquoted())
-  }
-
-  // These wait until now, since saving can still refuse the input, and a refused run prints none.
-  for warning in warning_lines {
-    Log.line("jam-bars: warning: {system.unquoted_line(warning)}")
-  }
-
-  io.with_stdout(add => {
-    add(report.summary(screened))
-    for shown in all_results { add("\n{report.standings(shown)}") }
-  }) catch e {
-    fail Failure.write_failed("the output is incomplete: {e}")
-  }
+  Judged { screened, rules, plan, tables }
 }
 
-// Prints the message on standard error, with any control characters escaped, and returns the code.
-fn report_error(exit_code: u8, message: Str) -> u8 {
-  io.report(exit_code, "jam-bars: {system.unquoted_line(message)}")
-}
+fn save_charts(options: Options, judged: Judged) {
+  folder: Path = options.out?.path() else "charts"
+  io.make_folders(folder)
+  _lock = io.lock("{folder}/")  // Two runs at once mustn't leave a mix of their charts.
 
-fn main() -> u8 {
-  options = cli.read<Options>("jam-bars") catch e { return cli.report(e) }
-  run(options) catch failure {
-    return match failure {
-      :bad_input(message) => report_error(2, message)
-      :write_failed(message) => report_error(3, message)
+  for shown in judged.tables {
+    path = chart_path(folder, shown.subject)
+    if io.is_same_file(path, options.ballots.path())
+        or io.is_same_file(path, options.entries.path()) {
+      fail Failure.bad_input("{chart_file(shown.subject.title())} would overwrite an input")
     }
   }
 
-  0
+  for shown in judged.tables {
+    io.save(chart_path(folder, shown.subject), chart.draw(shown, judged.rules, judged.plan))
+  }
+}
+
+fn chart_path(folder: Path, subject: Subject) -> Path { "{folder}/{chart_file(subject.title())}" }
+
+fn print_warnings(lines: [Text]) {
+  for line in lines { Log.line("jam-bars: warning: {system.unquoted_line(line)}") }
+}
+
+fn print_standings(judged: Judged) {
+  io.with_stdout(add => {
+    add(report.summary(judged.screened))
+    for shown in judged.tables { add("\n{report.standings(shown)}") }
+  }) catch e {
+    fail Failure.write_failed("the output is incomplete: {e}")
+  }
 }
