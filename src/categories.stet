@@ -1,6 +1,6 @@
 // The questions that a jam's ballots ask, as its organizers list them on the command line.
 import unicode
-import ./names { name_key }
+import ./names { match_key }
 import ./weighted { Weight }
 
 pub const max_categories = 10
@@ -13,12 +13,12 @@ pub type Position = Int where 0 <= it < max_categories
 
 pub data Category {
   title: Text,
-  column: Text,        // Its heading in the ballots, as `name_key` gives it.
+  column: Text,        // Its heading in the ballots, as `match_key` gives it.
   position: Position,  // Where it is among the categories, and its answer among a ballot's.
 }
 
 pub fn Category.new(title: Str, position: Position) -> Category {
-  Category { title, column: name_key(title), position }
+  Category { title, column: match_key(title), position }
 }
 
 // A category that counts toward a ranking.
@@ -137,7 +137,7 @@ pub fn parse_overall(list: Str, asked: [Category]) -> List<Criterion> {
   var criteria = List<Criterion>()
   for item in list.split(',') {
     (name, written_weight) = item.cut('=')
-    column = name_key(name)
+    column = match_key(name)
     if column.is_empty() { fail Problem.blank_name }
     category = asked.first_where(known => known.column == column)
       else fail Problem.unknown_name(unicode.trim(name))
@@ -155,9 +155,12 @@ pub fn parse_overall(list: Str, asked: [Category]) -> List<Criterion> {
 
 fn parse_weight(digits: Str) -> Weight? { Weight.of(try digits.parse_digits(10)) }
 
-// Finds the category whose chart a chart with this title would replace. Some disks ignore case, and
-// how an accent is typed.
+// Finds the category whose chart a chart with this title would replace.
 fn owner_of_file(listed: [Category], title: Str) -> Category? {
-  key = unicode.name_key(chart_file(title))
-  listed.first_where(other => unicode.name_key(chart_file(other.title)) == key)
+  key = file_key(title)
+  listed.first_where(other => file_key(other.title) == key)
 }
+
+// Some disks ignore case, and how an accent is typed. Unlike `match_key`, they tell apostrophes
+// apart.
+fn file_key(title: Str) -> Text { unicode.name_key(chart_file(title)) }

@@ -5,7 +5,7 @@ import time { Timestamp }
 import unicode
 import ./categories { Category, fixed_columns, max_categories }
 import ./jam { Answers, Ballot, Entry, Rating }
-import ./names { name_key, person, plain_name, separates_names }
+import ./names { match_key, message_name, person, separates_names }
 import ./team { Team }
 
 pub type Problem =
@@ -39,7 +39,7 @@ fn Problem.message(self) -> Text {
     :unknown_entry(title) => "\"{title}\" isn't in the list of entries"
     :bad_time(cell) => "expected a time such as 2027-01-03T18:30:00Z, but got \"{cell}\""
     :bad_rating(category, cell) =>
-      "expected 1 to 5 or an empty cell for {plain_name(category.title)}, but got \"{cell}\""
+      "expected 1 to 5 or an empty cell for {message_name(category.title)}, but got \"{cell}\""
   }
 }
 
@@ -54,10 +54,10 @@ pub fn read_entries(text: Str) -> List<Entry> {
   var rows = Table.open(text, ["entry", "team"])
   var entries = List<Entry>(), seen = Set<Text>()
   while rows.next() {
-    invariant every entry in entries { seen.has(name_key(entry.title)) }
+    invariant every entry in entries { seen.has(match_key(entry.title)) }
 
     title = rows.cell("entry")
-    key = name_key(title)
+    key = match_key(title)
     if key.is_empty() { fail rows.bad_row(:blank_title) }
     if not seen.add(key) { fail rows.bad_row(:repeated_title(title)) }
     if rows.stray_cell_after("team") is some(cell) { fail rows.bad_row(:spilled_team(cell)) }
@@ -70,7 +70,7 @@ pub fn read_entries(text: Str) -> List<Entry> {
 // Returns the ballots in the order of the file.
 pub fn read_ballots(text: Str, entries: [Entry], asked: [Category]) -> List<Ballot> {
   var positions = Map<Text, Size>()
-  for position, entry in entries { positions[name_key(entry.title)] = position }
+  for position, entry in entries { positions[match_key(entry.title)] = position }
 
   var rows = Table.open(text, fixed_columns + asked.map(category => category.title))
   var ballots = List<Ballot>()
@@ -84,7 +84,7 @@ fn read_ballot(row: Table, positions: Map<Text, Size>, asked: [Category]) -> Bal
   if name.chars.any(separates_names) { fail row.bad_row(:several_voters(name)) }
 
   title = row.cell("entry")
-  entry = positions.get(name_key(title)) else fail row.bad_row(:unknown_entry(title))
+  entry = positions.get(match_key(title)) else fail row.bad_row(:unknown_entry(title))
   written_time = row.cell("time")
   cast_at = parse_time(written_time) else fail row.bad_row(:bad_time(written_time))
 
@@ -117,13 +117,13 @@ type Table { reader: csv.Reader, headings: List<Text> }
 // Fails unless each of `columns` is there exactly once.
 fn Table.open(text: Str, columns: [Text]) -> Table {
   var reader = csv.reader(text, ',')
-  headings = if reader.next() { reader.row.map(heading => name_key(heading)) } else { [] }
+  headings = if reader.next() { reader.row.map(heading => match_key(heading)) } else { [] }
   opened = Table { reader, headings }
   for column in columns {
-    key = name_key(column)
+    key = match_key(column)
     count = opened.headings.count(heading => heading == key)
-    if count == 0 { fail opened.bad_row(:missing_column(plain_name(column))) }
-    if count > 1 { fail opened.bad_row(:repeated_column(plain_name(column))) }
+    if count == 0 { fail opened.bad_row(:missing_column(message_name(column))) }
+    if count > 1 { fail opened.bad_row(:repeated_column(message_name(column))) }
   }
 
   opened
@@ -143,7 +143,7 @@ fn Table.next(edit self) -> Bool {
   false
 }
 
-// `column` is a heading as `name_key` gives it.
+// `column` is a heading as `match_key` gives it.
 fn Table.position(self, column: Str) -> Int {
   @headings.find_where(heading => heading == column) else panic("open found every column")
 }
@@ -156,7 +156,7 @@ fn Table.stray_cell_after(self, column: Str) -> Str? {
   for at in @position(column) + 1..@headings.size {
     cell = @reader.row[at]
     if cell.is_empty() or not @headings[at].is_empty() { continue }
-    if not name_key(cell).is_empty() { return unicode.trim(cell) }
+    if not match_key(cell).is_empty() { return unicode.trim(cell) }
   }
 
   none

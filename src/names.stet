@@ -1,19 +1,20 @@
-// Decides when two names are the same.
+// Decides when two names are the same, and which comes first in a list.
 import unicode
 
-// A person's name as `name_key` gives it, so that "Ann" and " ann" are equal.
+// A person's name as `match_key` gives it, so that "Ann" and " ann" are equal.
 pub type Person = distinct Text
 
 // Returns none if the name is blank.
 pub fn person(name: Str) -> Person? {
-  key = name_key(name)
+  key = match_key(name)
   if key.is_empty() { none } else { Person(key) }
 }
 
-// Names, titles and headings are matched by this key.
-pub fn name_key(name: Str) -> Text {
+// Names, titles and headings are matched by this key, which is `message_name` with its apostrophes
+// made alike.
+pub fn match_key(name: Str) -> Text {
   // The apostrophes come last, since ignoring case turns ŉ into one and an n.
-  plain = plain_name(name)
+  plain = message_name(name)
   if plain.is_ascii() or not plain.chars.any(is_curly_apostrophe) { return plain }
   unicode.split_where(plain, is_curly_apostrophe).join("'")
 }
@@ -21,13 +22,19 @@ pub fn name_key(name: Str) -> Text {
 fn is_curly_apostrophe(c: Char) -> Bool { c is '\u{2018}' | '\u{2019}' | '\u{2bc}' }
 
 // The name in lower case, without what an organizer couldn't see to correct: invisible characters,
-// and which spaces come between two words. A message shows this in place of a key.
-pub fn plain_name(name: Str) -> Text {
+// and which spaces come between two words. A message shows this in place of a key, since it keeps
+// the apostrophes that were typed.
+pub fn message_name(name: Str) -> Text {
   visible = unicode.split_where(name, is_ignored).join("")
   var words = unicode.split_where(visible, is_name_space)
   words.retain(word => not word.is_empty())
   unicode.name_key(words.join(" "))
 }
+
+// Titles are listed by this key, which only ignores case, outer spaces and how an accent is typed.
+// It isn't `match_key` on purpose, as that would change the order: "It's Late" comes before
+// "It’s Dark".
+pub fn sort_key(title: Str) -> Text { unicode.name_key(title) }
 
 fn is_ignored(c: Char) -> Bool {
   is_control = c is '\u{0}'..='\u{1f}' | '\u{7f}'..='\u{9f}'

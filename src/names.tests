@@ -7,8 +7,8 @@ fn chars_where(is_wanted: fn(Char) -> Bool) -> Set<Text> {
 
 // Lists the characters that can be put between two letters in place of `usual`.
 fn stand_ins(usual: Str) -> Set<Text> {
-  key = name_key("x{usual}y")
-  chars_where(c => name_key("x{c}y") == key)
+  key = match_key("x{usual}y")
+  chars_where(c => match_key("x{c}y") == key)
 }
 
 test "the four apostrophes match each other, and no other character does" {
@@ -17,7 +17,7 @@ test "the four apostrophes match each other, and no other character does" {
 
 // In capitals, the one character ŉ is an apostrophe and an N.
 test "an apostrophe that's part of a letter matches too" {
-  expect name_key("{each(apostrophes)}N") == name_key("ŉ")
+  expect match_key("{each(apostrophes)}N") == match_key("ŉ")
 }
 
 test "every space and the Braille blank match a space, and no other character does" {

@@ -1,9 +1,9 @@
 // Puts together the results of one category or of the overall, in the order that they're shown.
-import unicode
 import ./blend { Blend }
 import ./categories { Subject }
 import ./jam { Ballot, Entry }
 import ./measures { Measures, has_minimum, is_blend_of, is_mean_of, is_weighted_score_of, measure }
+import ./names { sort_key }
 import ./ranking { Rank, Rules }
 import ./resampling { PlaceRange, Plan }
 import ./score { Fraction }
@@ -166,14 +166,14 @@ fn by_place(take ranked: List<Ranked>) -> List<Ranked> {
   claim is_permutation(result, old ranked)
   claim result.sorted((a, b) => a.place < b.place)
 
-  ranked.sort_by(row => (row.place, unicode.name_key(row.title)))
+  ranked.sort_by(row => (row.place, sort_key(row.title)))
   ranked
 }
 
 fn by_title(take unranked: List<Unranked>) -> List<Unranked> {
   claim is_permutation(result, old unranked)
 
-  unranked.sort_by(row => unicode.name_key(row.title))
+  unranked.sort_by(row => sort_key(row.title))
   unranked
 }
 

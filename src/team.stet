@@ -3,7 +3,7 @@
 // The joiners, `&` and the word `and`, come between members, but a voter's name may have them too.
 // So `Bo and R&D` could be one, two or three people, and whoever it could name is on the team.
 import unicode
-import ./names { Person, is_name_space, name_key, person, separates_names, trim_name }
+import ./names { Person, is_name_space, match_key, person, separates_names, trim_name }
 
 pub type Team {
   phrases: List<Phrase>,
@@ -124,7 +124,7 @@ fn parts_of(text: Str) -> List<Span> {
   for (at, c) in unicode.char_indices(ended) {
     if c != '&' and not is_name_space(c) { continue }
 
-    if name_key(text[word_start..at]) == "and" {
+    if match_key(text[word_start..at]) == "and" {
       parts.push(Span { start: part_start, end: word_start })
       part_start = at
     }
