@@ -6,19 +6,19 @@ import ./weighted { Weight }
 pub const max_categories = 10
 const max_title_size = 40
 
-// Every ballot has these, whatever its categories.
+// Every ballot has these, whatever its categories. Each is both a title and its own key.
 pub const fixed_columns: List<Text> = ["voter", "entry", "time"]
 
 pub type Position = Int where 0 <= it < max_categories
 
 pub data Category {
   title: Text,
-  column: Text,        // Its heading in the ballots, as `match_key` gives it.
+  key: Text,           // The `match_key` of its title, which finds its column in the ballots.
   position: Position,  // Where it is among the categories, and its answer among a ballot's.
 }
 
 pub fn Category.new(title: Str, position: Position) -> Category {
-  Category { title, column: match_key(title), position }
+  Category { title, key: match_key(title), position }
 }
 
 // A category that counts toward a ranking.
@@ -87,7 +87,7 @@ pub fn parse(list: Str) -> List<Category> {
   // No two categories share a column, or a place among a ballot's answers.
   claim if succeeds {
     every i, a in result {
-      a.position == i and every j, b in result { i == j or a.column != b.column }
+      a.position == i and every j, b in result { i == j or a.key != b.key }
     }
   }
 
@@ -96,9 +96,7 @@ pub fn parse(list: Str) -> List<Category> {
     position = Position.of(listed.size) else fail Problem.too_many
     category = Category(unicode.trim(name), position)
     check_name(category)
-    if listed.any(other => other.column == category.column) {
-      fail Problem.repeated(category.title)
-    }
+    if listed.any(other => other.key == category.key) { fail Problem.repeated(category.title) }
 
     if owner_of_file(listed, category.title) is some(other) {
       fail Problem.same_file(other.title, category.title)
@@ -112,13 +110,13 @@ pub fn parse(list: Str) -> List<Category> {
 
 fn check_name(category: Category) {
   title = category.title
-  if category.column.is_empty() { fail Problem.blank_name }
+  if category.key.is_empty() { fail Problem.blank_name }
   if title.char_count() > max_title_size { fail Problem.long_name(title) }
   if title.has_controls() or title.chars.any(c => c is '=' | '/' | '\\') {
     fail Problem.bad_character(title)
   }
 
-  if fixed_columns.has(category.column) { fail Problem.fixed_column(title) }
+  if fixed_columns.has(category.key) { fail Problem.fixed_column(title) }
 }
 
 // Reads a list such as "fun=2, audio", of some of the categories that were `asked`.
@@ -137,9 +135,9 @@ pub fn parse_overall(list: Str, asked: [Category]) -> List<Criterion> {
   var criteria = List<Criterion>()
   for item in list.split(',') {
     (name, written_weight) = item.cut('=')
-    column = match_key(name)
-    if column.is_empty() { fail Problem.blank_name }
-    category = asked.first_where(known => known.column == column)
+    key = match_key(name)
+    if key.is_empty() { fail Problem.blank_name }
+    category = asked.first_where(known => known.key == key)
       else fail Problem.unknown_name(unicode.trim(name))
     if criteria.any(other => other.category == category) {
       fail Problem.repeated(unicode.trim(name))

@@ -2,8 +2,8 @@ fn titles_in(list: Str) -> List<Text> { parse(list).map(category => category.tit
 
 test "a title is as it's written, without its outer spaces" {
   expect parse("Fun,\u{a0}Level  DESIGN\t") == [
-    Category { title: "Fun", column: "fun", position: 0 },
-    Category { title: "Level  DESIGN", column: "level design", position: 1 },
+    Category { title: "Fun", key: "fun", position: 0 },
+    Category { title: "Level  DESIGN", key: "level design", position: 1 },
   ]
   expect titles_in("Overall,team,..,R&D <3") == ["Overall", "team", "..", "R&D <3"]
 }

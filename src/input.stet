@@ -95,7 +95,7 @@ fn read_ballot(row: Table, positions: Map<Text, Size>, asked: [Category]) -> Bal
 
 // Only an empty cell is a skip. Some forms export a skip as 0, but others mean "terrible" by it.
 fn read_rating(row: Table, category: Category) -> Rating? {
-  written = row.cell(category.column)
+  written = row.cell(category.key)
   if written.is_empty() { return none }
   rating = parse_rating(written) else fail row.bad_row(:bad_rating(category, written))
   rating
@@ -111,19 +111,21 @@ fn parse_time(text: Str) -> Timestamp? {
 }
 
 // A CSV file with a header, at one of its rows. `csv.named_reader` won't do, since it refuses any
-// repeated heading, even on columns that aren't read.
-type Table { reader: csv.Reader, headings: List<Text> }
+// repeated heading, even on columns that aren't read. It's opened with its columns' titles, so that
+// a message can name one. A cell is found by the `match_key` of such a title, which is too slow to
+// work out for each row.
+type Table { reader: csv.Reader, heading_keys: List<Text> }
 
-// Fails unless each of `columns` is there exactly once.
-fn Table.open(text: Str, columns: [Text]) -> Table {
+// Fails unless each of `titles` heads exactly one column.
+fn Table.open(text: Str, titles: [Text]) -> Table {
   var reader = csv.reader(text, ',')
-  headings = if reader.next() { reader.row.map(heading => match_key(heading)) } else { [] }
-  opened = Table { reader, headings }
-  for column in columns {
-    key = match_key(column)
-    count = opened.headings.count(heading => heading == key)
-    if count == 0 { fail opened.bad_row(:missing_column(message_name(column))) }
-    if count > 1 { fail opened.bad_row(:repeated_column(message_name(column))) }
+  heading_keys = if reader.next() { reader.row.map(heading => match_key(heading)) } else { [] }
+  opened = Table { reader, heading_keys }
+  for title in titles {
+    key = match_key(title)
+    count = opened.heading_keys.count(other => other == key)
+    if count == 0 { fail opened.bad_row(:missing_column(message_name(title))) }
+    if count > 1 { fail opened.bad_row(:repeated_column(message_name(title))) }
   }
 
   opened
@@ -133,7 +135,7 @@ fn Table.open(text: Str, columns: [Text]) -> Table {
 fn Table.next(edit self) -> Bool {
   while @reader.next() {
     if @reader.row.all(cell => unicode.trim(cell).is_empty()) { continue }
-    if @reader.row.size != @headings.size {
+    if @reader.row.size != @heading_keys.size {
       fail csv.ParseError { line: @reader.line, kind: :wrong_cell_count }
     }
 
@@ -143,19 +145,18 @@ fn Table.next(edit self) -> Bool {
   false
 }
 
-// `column` is a heading as `match_key` gives it.
-fn Table.position(self, column: Str) -> Int {
-  @headings.find_where(heading => heading == column) else panic("open found every column")
+fn Table.position(self, key: Str) -> Int {
+  @heading_keys.find_where(other => other == key) else panic("open found every column")
 }
 
-fn Table.cell(self, column: Str) -> Str { unicode.trim(@reader.row[@position(column)]) }
+fn Table.cell(self, key: Str) -> Str { unicode.trim(@reader.row[@position(key)]) }
 
-// Finds anything visible under a blank heading, to the right of `column`. That's where a
+// Finds anything visible under a blank heading, to the right of this key's column. That's where a
 // spreadsheet puts the rest of a cell that had commas and no quotes.
-fn Table.stray_cell_after(self, column: Str) -> Str? {
-  for at in @position(column) + 1..@headings.size {
+fn Table.stray_cell_after(self, key: Str) -> Str? {
+  for at in @position(key) + 1..@heading_keys.size {
     cell = @reader.row[at]
-    if cell.is_empty() or not @headings[at].is_empty() { continue }
+    if cell.is_empty() or not @heading_keys[at].is_empty() { continue }
     if not match_key(cell).is_empty() { return unicode.trim(cell) }
   }
 

@@ -256,7 +256,7 @@ test "each category's chart is saved, in charts/ unless another folder is named"
   with_tool(() => {
     expect run_command("b e{option}").exit_code == 0
     for category in [fun, art, theme] {
-      svg = read_file("{folder}/{category.column}.svg") else panic("the chart is missing")
+      svg = read_file("{folder}/{category.key}.svg") else panic("the chart is missing")
       expect svg.contains("<title>{category.title} ratings</title>")
     }
   })
@@ -579,7 +579,7 @@ test "a chart that can't be saved is reported" with scenarios {
 
 fn charts_in(folder: Str) -> List<Text> {
   [fun, art, theme].map(
-    category => read_file("{folder}/{category.column}.svg") else panic("the chart is missing")
+    category => read_file("{folder}/{category.key}.svg") else panic("the chart is missing")
   )
 }
 

@@ -11,9 +11,10 @@ pub type Renames { by_old_name: Map<Person, Rename> }
 
 data Rename {
   new_name: Person,
-  // The two names as they were typed, for messages.
-  written_old: Text,
-  written_new: Text,
+  // A refusal quotes the old name without its outer spaces, but with any Braille blanks.
+  old_in_refusal: Text,
+  // A warning quotes the new name as it does a member, with no outer spaces or Braille blanks.
+  new_in_warning: Text,
 }
 
 pub fn Renames.empty() -> Renames { Renames { by_old_name: Map() } }
@@ -22,7 +23,7 @@ pub fn Renames.empty() -> Renames { Renames { by_old_name: Map() } }
 pub fn Renames.new_names(self) -> Map<Person, Text> {
   var new_names = Map<Person, Text>()
   for _, rename in @by_old_name {
-    _ = new_names.get_or_insert(rename.new_name, rename.written_new)
+    _ = new_names.get_or_insert(rename.new_name, rename.new_in_warning)
   }
 
   new_names
@@ -62,14 +63,16 @@ pub fn parse(list: Str) -> Renames {
     if by_old_name.has(old_name) { fail Problem.repeated(left) }
     by_old_name[old_name] = Rename {
       new_name: parse_name(right),
-      written_old: left,
-      written_new: trim_name(right),
+      old_in_refusal: left,
+      new_in_warning: trim_name(right),
     }
   }
 
   // With a chain such as a=b,b=c, it would matter which pair came first.
   for _, rename in by_old_name {
-    if by_old_name.get(rename.new_name) is some(next) { fail Problem.old_and_new(next.written_old) }
+    if by_old_name.get(rename.new_name) is some(next) {
+      fail Problem.old_and_new(next.old_in_refusal)
+    }
   }
 
   Renames { by_old_name }
@@ -114,7 +117,7 @@ pub fn Renames.correct_ballots(self, take ballots: List<Ballot>) -> List<Ballot>
   }
 
   for old_name, rename in @by_old_name {
-    if not found.has(old_name) { fail Problem.no_ballot(rename.written_old) }
+    if not found.has(old_name) { fail Problem.no_ballot(rename.old_in_refusal) }
   }
 
   ballots

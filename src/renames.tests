@@ -69,6 +69,12 @@ test "the first old name that's on no ballot is reported as it was typed" {
   expect parse("Ana=Anna").correct_ballots([]) fails :no_ballot("Ana")
 }
 
+test "outer Braille blanks are kept in a refusal's old name, and not in a warning's new one" {
+  given = parse(" \u{2800}Ana = Anna\u{2800} ")
+  expect given.correct_ballots([]) fails :no_ballot("\u{2800}Ana")
+  expect given.new_names().values() == ["Anna"]
+}
+
 fn is_on(list: Str, team: Str, voter: Str) -> Bool {
   entries = parse(list).correct_teams([Entry { title: "Moth", team: Team(team) }])
   entries[0].team.has(Person(voter))
