@@ -7,8 +7,8 @@ import ./jam { Rating }
 pub const reach = 24_000
 
 // Returns distances to the right of the center. Rating r's part runs from edge r - 1 to edge r.
-pub fn edges(votes: Blend) -> [Int; 6] {
-  require votes.votes() > 0
+pub fn edges(blend: Blend) -> [Int; 6] {
+  require blend.votes() > 0
 
   // Neutral votes straddle the center evenly, with low ones to their left and high to their right.
   claim result[2] == -result[3]
@@ -18,13 +18,13 @@ pub fn edges(votes: Blend) -> [Int; 6] {
   // Each part is as wide as its share, to within two units, and a rating that nobody gave has none.
   claim every rating: Rating {
     spec width = result[rating] - result[rating - 1]
-    spec part = votes.share(rating).numerator.value()
-    spec whole = votes.share(rating).denominator.value()
+    spec part = blend.share(rating).numerator.value()
+    spec whole = blend.share(rating).denominator.value()
     (width - 2) * whole < part * reach < (width + 2) * whole
-      and (votes.parts.any(each => each.tally.counts[rating - 1] > 0) or width == 0)
+      and (blend.parts.any(each => each.tally.counts[rating - 1] > 0) or width == 0)
   }
 
-  [ones, twos, neutral, fours, fives] = votes.shares()
+  [ones, twos, neutral, fours, fives] = blend.shares()
   total = neutral.denominator
 
   // Both sides are measured outward, in halves, so that they round alike.

@@ -92,8 +92,8 @@ fn title_room(titles: [Text]) -> Int {
 fn subtitle_lines(shown: Results, room: Int) -> List<Text> {
   votes = shown.ranked.sum(row => row.blend.votes()) + shown.unranked.sum(row => row.blend.votes())
   entries = (shown.ranked.size + shown.unranked.size).with_noun("entry", "entries")
-  mean = if shown.mean is some(overall) { " · overall mean {overall.rounded()}" } else { "" }
-  var lines: List<Text> = ["{entries} · {votes.with_noun("vote", "votes")}{mean}"]
+  var lines: List<Text> = ["{entries} · {votes.with_noun("vote", "votes")}"]
+  if shown.mean is some(mean) { lines[0].add(" · overall mean {mean.rounded()}") }
 
   :overall(criteria) = shown.subject else return lines
   lines[0].add(" ·")
@@ -217,23 +217,23 @@ fn title_cell(layout: Layout, title: Str) -> Html {
     """
 }
 
-fn vote_cells(votes: Blend) -> Html {
+fn vote_cells(blend: Blend) -> Html {
   """
-    <g text-anchor="end" fill="#5b6670"><text x="{votes_right}" y="5">{votes.votes()}</text><text x="{average_right}" y="5">{average_label(votes)}</text></g>
+    <g text-anchor="end" fill="#5b6670"><text x="{votes_right}" y="5">{blend.votes()}</text><text x="{average_right}" y="5">{average_label(blend)}</text></g>
     """
 }
 
-fn rating_bar(layout: Layout, votes: Blend) -> Html {
-  edges = bar.edges(votes)
+fn rating_bar(layout: Layout, blend: Blend) -> Html {
+  edges = bar.edges(blend)
   var parts = List<Html>()
   for rating in jam.ratings {
-    count = votes.count(rating)
+    count = blend.count(rating)
     if count == 0 { continue }
 
     (fill, ink) = paint(rating)
     left = edges[rating - 1]
     width = edges[rating] - left
-    amount = if layout.is_overall { "{votes.share(rating).percent()}%" } else { "{count}" }
+    amount = if layout.is_overall { "{blend.share(rating).percent()}%" } else { "{count}" }
     parts.push("""
       <rect x="{pixels(left)}" y="-10" width="{pixels(width)}" height="20" fill="{fill}"><title>{amount} rated it {rating}</title></rect>
 

@@ -23,7 +23,7 @@ pub spec fn is_mean_of(mean: Fraction?, counted: [Ballot], category: Category) -
     and exact.denominator == votes_in(counted, category)
 }
 
-// (own stars + pull × overall mean) / (own votes + pull), with both halves times the overall votes.
+// (own stars + pull × mean) / (own votes + pull), with both halves times all the category's votes.
 pub spec fn is_score_of(
   score: Fraction,
   counted: [Ballot],
@@ -52,14 +52,14 @@ pub spec fn is_weighted_score_of(
 }
 
 pub spec fn is_blend_of(
-  votes: Blend,
+  blend: Blend,
   counted: [Ballot],
   criteria: [Criterion],
   entry: Int,
 ) -> Bool {
-  votes.parts.size == criteria.size and every at, criterion in criteria {
-    votes.parts[at].weight == criterion.weight
-      and votes.parts[at].tally.is_of(counted, criterion.category, entry)
+  blend.parts.size == criteria.size and every at, criterion in criteria {
+    blend.parts[at].weight == criterion.weight
+      and blend.parts[at].tally.is_of(counted, criterion.category, entry)
   }
 }
 
@@ -120,7 +120,7 @@ pub fn measure(
   ranks = ranking.ranks(polls, entry_count, rules)
   ranges = plausible_places(counted, criteria, ranks, rules.pull, plan)
   Measures {
-    means: polls.map(poll => ranking.overall(poll.totals).average()),
+    means: polls.map(poll => ranking.combined(poll.totals).average()),
     blends: List.filled_by(entry_count, entry => blend_of(criteria, tallies, entry)),
     ranks,
     ranges,

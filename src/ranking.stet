@@ -64,8 +64,8 @@ pub fn ranks(polls: [Poll], entry_count: Size, rules: Rules) -> List<Rank?> {
 
 fn rank_of(mean: Mean?, place: Int?) -> Rank? { Rank { score: try mean, place: try place } }
 
-// Places just the entries that `is_ranked` marks. All of them count toward the overall means.
-pub fn places_of(polls: [Poll], is_ranked: [Bool], pull: Pull) -> List<Int?> {
+// Places just the entries that `is_ranked` marks. All of them count toward each poll's mean.
+pub fn place_entries(polls: [Poll], is_ranked: [Bool], pull: Pull) -> List<Int?> {
   claim result.size == is_ranked.size
   claim every entry, found in result { (found is not none) == is_ranked[entry] }
   claim every found in result {
@@ -83,7 +83,7 @@ pub fn places_of(polls: [Poll], is_ranked: [Bool], pull: Pull) -> List<Int?> {
 
   // The mean of one score is that score, so a single poll is spared the big integers.
   [only] = polls else return score.places(weighted_scores(polls, is_ranked, pull))
-  everyone = overall(only.totals)
+  everyone = combined(only.totals)
   scores: List<Fraction?> = List.filled_by(is_ranked.size, entry => {
     if is_ranked[entry] { score_of(only.totals[entry], everyone, pull) } else { none }
   })
@@ -134,7 +134,7 @@ fn weighted_scores(polls: [Poll], is_ranked: [Bool], pull: Pull) -> List<Mean?> 
     if mean is some(mine) { is_score_in(mine, polls, entry, pull) }
   }
 
-  everyone = polls.map(poll => overall(poll.totals))
+  everyone = polls.map(poll => combined(poll.totals))
   List.filled_by(is_ranked.size, entry => {
     if is_ranked[entry] { weighted_score(polls, everyone, entry, pull) } else { none }
   })
@@ -151,7 +151,8 @@ fn score_of(own: Totals, everyone: Totals, pull: Pull) -> Fraction {
   score.adjusted(own, everyone, pull)
 }
 
-pub fn overall(totals: [Totals]) -> Totals {
+// Adds up all of the entries' totals in one category.
+pub fn combined(totals: [Totals]) -> Totals {
   claim result.votes == totals.sum(own => own.votes)
   claim result.stars == totals.sum(own => own.stars)
 

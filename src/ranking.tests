@@ -13,7 +13,7 @@ test "an entry is ranked from exactly the minimum, and takes no place below it" 
   expect places_in(pairs, 51) == [none, none, none, none]
 }
 
-test "an unranked entry's votes are part of the overall mean" {
+test "an unranked entry's votes are part of the category's mean" {
   // The mean is 15/5, so the score is (13 + 5 × 3) / (3 + 5).
   ranked = ranks([poll_of([(3, 13), (2, 2)])], 2, Rules { min_votes: 3, pull: 5 })
   expect ranked[0]?.score.rounded() == 3.5
@@ -33,5 +33,5 @@ test "the weights decide between two polls, and an entry needs the minimum in bo
 
 test "a poll that drew no votes leaves the places to the others" {
   polls = [poll_of([(0, 0), (0, 0), (0, 0)], 100), poll_of([(1, 1), (1, 5), (0, 0)])]
-  expect places_of(polls, [true, true, true], 5) == [3, 1, 2]
+  expect place_entries(polls, [true, true, true], 5) == [3, 1, 2]
 }

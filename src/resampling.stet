@@ -54,7 +54,7 @@ pub fn plausible_places(
   claim every entry, rank in ranks {
     if rank is some(actual) {
       result[entry] == middle_range(
-        places_of(resample(counted, criteria, ranks, pull, plan), entry),
+        places_taken_by(resample(counted, criteria, ranks, pull, plan), entry),
         actual.place,
       )
     }
@@ -62,11 +62,12 @@ pub fn plausible_places(
 
   outcomes = resample(counted, criteria, ranks, pull, plan)
   List.filled_by(ranks.size, entry => {
-    ranks[entry].map(actual => middle_range(places_of(outcomes, entry), actual.place))
+    ranks[entry].map(actual => middle_range(places_taken_by(outcomes, entry), actual.place))
   })
 }
 
-fn places_of(outcomes: [Outcome], entry: Size) -> List<Int> {
+// One entry's place in each of the resamples.
+fn places_taken_by(outcomes: [Outcome], entry: Size) -> List<Int> {
   claim if outcomes.all(places => entry < places.size and places[entry] is not none) {
     result.size == outcomes.size and every at, place in result { outcomes[at][entry] == place }
   }
@@ -106,7 +107,7 @@ fn resample(
 fn rerank(polls: [Poll], ranks: [Rank?], pull: Pull) -> Outcome {
   claim has_same_rivals(result, ranks)
 
-  ranking.places_of(polls, ranks.map(rank => rank is not none), pull)
+  ranking.place_entries(polls, ranks.map(rank => rank is not none), pull)
 }
 
 // Lists the voters by name, so that the order of the file's rows can't change what a seed draws.

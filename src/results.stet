@@ -208,8 +208,8 @@ pub fn Results.few_votes_note(self) -> Text? {
 // What's shown for a number that an entry doesn't have.
 pub const absent = "–"
 
-pub fn average_label(votes: Blend) -> Text {
-  if votes.average() is some(average) { "{average.rounded()}" } else { absent }
+pub fn average_label(blend: Blend) -> Text {
+  if blend.average() is some(average) { "{average.rounded()}" } else { absent }
 }
 
 // Counting among the rows is counting among the ranks that they were made from.

@@ -1,9 +1,11 @@
-// Pulls an average toward the overall mean. Scores are exact fractions, because rounding would
+// Pulls an average toward its category's mean. Scores are exact fractions, because rounding would
 // split true ties and invent false ones.
+//
+// The output calls that the "overall mean", but in the code, "overall" means the weighted ranking.
 
 pub type Positive = Int where it >= 1
 
-// How many imaginary votes, each at the overall mean, are added to every entry.
+// How many imaginary votes, each at the category's mean, are added to every entry.
 pub type Pull = Int where 1 <= it <= 1_000_000
 
 // A fraction of any size. It isn't reduced, so compare values with `is_above`, and not with `==`.
@@ -52,50 +54,51 @@ pub fn Totals.average(self) -> Fraction? {
   Fraction { numerator: @stars, denominator: try Positive.of(@votes) }
 }
 
-// Returns (own stars + pull × overall mean) / (own votes + pull).
-pub fn adjusted(own: Totals, overall: Totals, pull: Pull) -> Fraction {
-  require overall.votes > 0
+// Returns (own stars + pull × mean) / (own votes + pull). The mean is the average of `everyone`,
+// which holds all of the category's votes.
+pub fn adjusted(own: Totals, everyone: Totals, pull: Pull) -> Fraction {
+  require everyone.votes > 0
 
-  claim result.numerator == own.stars * overall.votes + pull * overall.stars
-  claim result.denominator == (own.votes + pull) * overall.votes
+  claim result.numerator == own.stars * everyone.votes + pull * everyone.stars
+  claim result.denominator == (own.votes + pull) * everyone.votes
 
   Fraction {
-    numerator: own.stars * overall.votes + pull * overall.stars,
-    denominator: (own.votes + pull) * overall.votes,
+    numerator: own.stars * everyone.votes + pull * everyone.stars,
+    denominator: (own.votes + pull) * everyone.votes,
   }
 }
 
 // The pull always moves a score toward the mean, and never as far as the mean or past it.
-pub proof fn lies_between(own: Totals, overall: Totals, pull: Pull) {
-  require own.votes > 0, overall.votes > 0
+pub proof fn lies_between(own: Totals, everyone: Totals, pull: Pull) {
+  require own.votes > 0, everyone.votes > 0
 
   spec average = Fraction { numerator: own.stars, denominator: own.votes }
-  spec mean = Fraction { numerator: overall.stars, denominator: overall.votes }
-  claim average.is_above(adjusted(own, overall, pull)) == average.is_above(mean)
-  claim adjusted(own, overall, pull).is_above(mean) == average.is_above(mean)
-  claim adjusted(own, overall, pull).is_above(average) == mean.is_above(average)
-  claim mean.is_above(adjusted(own, overall, pull)) == mean.is_above(average)
+  spec mean = Fraction { numerator: everyone.stars, denominator: everyone.votes }
+  claim average.is_above(adjusted(own, everyone, pull)) == average.is_above(mean)
+  claim adjusted(own, everyone, pull).is_above(mean) == average.is_above(mean)
+  claim adjusted(own, everyone, pull).is_above(average) == mean.is_above(average)
+  claim mean.is_above(adjusted(own, everyone, pull)) == mean.is_above(average)
 }
 
 // Of two entries with the same average, the one with more votes wins if that average is above the
 // mean, and loses if it's below.
-pub proof fn support_counts(few: Totals, many: Totals, overall: Totals, pull: Pull) {
-  require 0 < few.votes < many.votes, overall.votes > 0
+pub proof fn support_counts(few: Totals, many: Totals, everyone: Totals, pull: Pull) {
+  require 0 < few.votes < many.votes, everyone.votes > 0
   require few.stars * many.votes == many.stars * few.votes
 
-  claim adjusted(many, overall, pull).is_above(adjusted(few, overall, pull))
-    == (few.stars * overall.votes > overall.stars * few.votes)
-  claim adjusted(few, overall, pull).is_above(adjusted(many, overall, pull))
-    == (few.stars * overall.votes < overall.stars * few.votes)
+  claim adjusted(many, everyone, pull).is_above(adjusted(few, everyone, pull))
+    == (few.stars * everyone.votes > everyone.stars * few.votes)
+  claim adjusted(few, everyone, pull).is_above(adjusted(many, everyone, pull))
+    == (few.stars * everyone.votes < everyone.stars * few.votes)
 
-  spec lead = few.stars * overall.votes - overall.stars * few.votes
-  spec gap = (many.stars * overall.votes + pull * overall.stars) * (few.votes + pull)
-    - (few.stars * overall.votes + pull * overall.stars) * (many.votes + pull)
+  spec lead = few.stars * everyone.votes - everyone.stars * few.votes
+  spec gap = (many.stars * everyone.votes + pull * everyone.stars) * (few.votes + pull)
+    - (few.stars * everyone.votes + pull * everyone.stars) * (many.votes + pull)
 
   // The gap between the two scores is a positive multiple of the gap between average and mean.
   prove gap * few.votes == lead * (pull * (many.votes - few.votes))
   proof same_sign(gap, few.votes, lead, pull * (many.votes - few.votes))
-  proof same_sign(gap * overall.votes, 1, gap, overall.votes)
+  proof same_sign(gap * everyone.votes, 1, gap, everyone.votes)
 }
 
 pub proof fn same_sign(a: Int, a_factor: Int, b: Int, b_factor: Int) {

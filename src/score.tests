@@ -1,29 +1,29 @@
-const overall = Totals { votes: 200, stars: 600 }  // The mean is 3.
+const everyone = Totals { votes: 200, stars: 600 }  // The mean is 3.
 
 fn fraction(numerator: Int, denominator: Positive) -> Fraction {
   Fraction { numerator, denominator }
 }
 
 test "three perfect votes lose to fifty very good ones" {
-  lucky = adjusted(Totals { votes: 3, stars: 15 }, overall, 5)
-  loved = adjusted(Totals { votes: 50, stars: 220 }, overall, 5)
+  lucky = adjusted(Totals { votes: 3, stars: 15 }, everyone, 5)
+  loved = adjusted(Totals { votes: 50, stars: 220 }, everyone, 5)
   expect lucky.rounded() == 3.75 and loved.rounded() == 4.273
   expect loved.is_above(lucky)
 }
 
 test "three terrible votes are pulled up" {
-  expect adjusted(Totals { votes: 3, stars: 3 }, overall, 5).rounded() == 2.25
+  expect adjusted(Totals { votes: 3, stars: 3 }, everyone, 5).rounded() == 2.25
 }
 
 test "an entry with no votes has no average, and scores the mean" {
   expect Totals {}.average() is none
-  expect adjusted(Totals {}, overall, 5).rounded() == 3
+  expect adjusted(Totals {}, everyone, 5).rounded() == 3
 }
 
 test "different votes can make an exact tie" {
   // 30/8 and 60/16.
-  few = adjusted(Totals { votes: 3, stars: 15 }, overall, 5)
-  more = adjusted(Totals { votes: 11, stars: 45 }, overall, 5)
+  few = adjusted(Totals { votes: 3, stars: 15 }, everyone, 5)
+  more = adjusted(Totals { votes: 11, stars: 45 }, everyone, 5)
   expect places<Fraction>([few, more]) == [1, 1]
 }
 

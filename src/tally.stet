@@ -61,7 +61,7 @@ pub fn tallies(ballots: [Ballot], category: Category, entry_count: Size) -> List
   by_entry
 }
 
-// Adding up the tallies gives what adding up the ballots would, for each entry and overall.
+// Adding up the tallies gives what adding up the ballots would, for each entry and for them all.
 pub proof fn totals_match_ballots(
   ballots: [Ballot],
   category: Category,
