@@ -56,52 +56,59 @@ test "columns are found by name, in a spreadsheet's export" {
   ]
 }
 
-// Adds columns that aren't needed to a table of one row, and shuffles them all.
-fn with_other_columns(headings: Str, row: Str, edit rng: random.Rng) -> Text {
-  others = ["Why?", "why?", "", " ", "fun notes", "team name"]
+const blanks: List<Text> = ["", " ", "\u{a0}", "\u{200b}", "\u{2800}\u{7f}"]
+
+// A column of a table that has one row.
+data Column { heading: Text, cell: Text }
+
+// Adds columns that aren't needed, each with one of `other_cells`, and shuffles them all.
+fn with_other_columns(
+  headings: Str,
+  row: Str,
+  other_cells: [Text],
+  edit rng: random.Rng,
+) -> List<Column> {
+  other_headings = blanks + ["Why?", "why?", "fun notes", "team name"]
   cells = row.split(',').list()
-  var columns = List<(Text, Text)>()
-  for at, heading in headings.split(',').list() { columns.push((heading, cells[at])) }
+  var columns = List<Column>()
+  for at, heading in headings.split(',').list() {
+    columns.push(Column { heading, cell: cells[at] })
+  }
+
   for _ in 0..rng.below(6) {
-    columns.push((others[rng.below(others.size)], "{rng.below(9)}"))
+    heading = other_headings[rng.below(other_headings.size)]
+    columns.push(Column { heading, cell: other_cells[rng.below(other_cells.size)] })
   }
 
   rng.shuffle(edit columns)
-  "{columns.map(column => column.0).join(",")}\n{columns.map(column => column.1).join(",")}\n"
+  columns
+}
+
+fn as_csv(columns: [Column]) -> Text {
+  headings = columns.map(column => column.heading).join(",")
+  "{headings}\n{columns.map(column => column.cell).join(",")}\n"
 }
 
 test "the ballots' other columns change nothing, whatever and wherever they are" (seed: Int) {
   var rng = random.new(seed)
   row = "cy,Café,2027-01-03T10:00:00Z,1,2,3"
-  expect read_ballots(with_other_columns(header.trim(), row, edit rng), two_entries(), usual)
-    == ballots_in(row)
+  columns = with_other_columns(header.trim(), row, List.filled_by(9, n => "{n}"), edit rng)
+  expect read_ballots(as_csv(columns), two_entries(), usual) == ballots_in(row)
 }
-
-const blanks: List<Text> = ["", " ", "\u{a0}", "\u{200b}", "\u{2800}\u{7f}"]
 
 test "the entries' other columns change nothing, unless a team may be in one" (seed: Int) {
   var rng = random.new(seed)
-  other_headings = blanks + ["Why?", "why?", "fun notes", "team name"]
-  other_cells = blanks + ["bo", "0", "-", "蛾"]
-  var columns: List<(Text, Text)> = [("entry", "Moth"), ("team", "ann")]
-  for _ in 0..rng.below(6) {
-    heading = other_headings[rng.below(other_headings.size)]
-    columns.push((heading, other_cells[rng.below(other_cells.size)]))
-  }
-
-  rng.shuffle(edit columns)
+  columns = with_other_columns("entry,team", "Moth,ann", blanks + ["bo", "0", "-", "蛾"], edit rng)
   var is_past_team = false, is_spilled = false
-  for (heading, cell) in columns {
+  for Column { heading, cell } in columns {
     if is_past_team and blanks.has(heading) and not blanks.has(cell) { is_spilled = true }
     if heading == "team" { is_past_team = true }
   }
 
-  text =
-    "{columns.map(column => column.0).join(",")}\n{columns.map(column => column.1).join(",")}\n"
   if is_spilled {
-    expect read_entries(text) fails BadRow { line: 2, .. }
+    expect read_entries(as_csv(columns)) fails BadRow { line: 2, .. }
   } else {
-    expect read_entries(text) == [two_entries()[0]]
+    expect read_entries(as_csv(columns)) == [two_entries()[0]]
   }
 }
 

@@ -1,16 +1,6 @@
-import time { Timestamp }
 import ./ranking { Rules }
-import ./samples { answers, fun }
+import ./samples { cast, fun }
 import ./tally
-
-fn cast(voter: Int, entry: Size, rating: Rating?) -> Ballot {
-  Ballot {
-    voter: Person("voter {voter}"),
-    entry,
-    time: Timestamp.from_nanos(0),
-    answers: answers([rating]),
-  }
-}
 
 // Returns the best and worst plausible places of the ranked entries.
 fn ranges_of(
@@ -31,7 +21,9 @@ fn ranges_of(
 fn close_race() -> List<Ballot> {
   var rng = random.new(7), ballots = List<Ballot>()
   for voter in 0..12 {
-    for entry in 0..10 { ballots.push(cast(voter, entry, u8(1 + rng.below(5)))) }
+    for entry in 0..10 {
+      ballots.push(cast("voter {voter}", entry, [u8(1 + rng.below(5))]))
+    }
   }
 
   ballots
@@ -50,25 +42,37 @@ test "a range is widened to hold the real place" {
 test "voters are drawn whole, so entries that each voter rated alike stay tied" {
   var ballots = List<Ballot>()
   for voter in 0..20 {
-    for entry in 0..3 { ballots.push(cast(voter, entry, u8(1 + voter % 5))) }
+    for entry in 0..3 {
+      ballots.push(cast("voter {voter}", entry, [u8(1 + voter % 5)]))
+    }
   }
 
   expect ranges_of(ballots, 3, 1) == [(1, 1), (1, 1), (1, 1)]
 }
 
 test "three votes leave a wider range than fifty" {
-  var ballots: List<Ballot> = [cast(0, 0, 1), cast(1, 0, 3), cast(2, 0, 5)]
+  var ballots: List<Ballot> = [
+    cast("voter 0", 0, [1]),
+    cast("voter 1", 0, [3]),
+    cast("voter 2", 0, [5]),
+  ]
   for voter in 0..50 {
-    ballots.extend([cast(voter, 1, 5), cast(voter, 2, u8(3 + Int(voter < 5)))])
-    ballots.extend([cast(voter, 3, u8(3 - Int(voter < 5))), cast(voter, 4, 1)])
+    ballots.extend([
+      cast("voter {voter}", 1, [5]),
+      cast("voter {voter}", 2, [u8(3 + Int(voter < 5))]),
+    ])
+    ballots.extend([
+      cast("voter {voter}", 3, [u8(3 - Int(voter < 5))]),
+      cast("voter {voter}", 4, [1]),
+    ])
   }
 
   expect ranges_of(ballots, 5, 1) == [(2, 4), (1, 1), (2, 3), (3, 4), (5, 5)]
 }
 
 test "an unranked entry never takes a place, however often its voter is drawn" {
-  var ballots = List.filled_by(3, voter => cast(voter, 0, 2))
-  ballots.extend([cast(0, 1, 5), cast(1, 1, 5)])
+  var ballots = List.filled_by(3, voter => cast("voter {voter}", 0, [2]))
+  ballots.extend([cast("voter 0", 1, [5]), cast("voter 1", 1, [5])])
   expect ranges_of(ballots, 2, 1) == [(1, 1)]
 }
 
@@ -79,6 +83,6 @@ test "the ranges depend on the seed, and not on the order of the ballots" {
 }
 
 test "people who skipped the question don't change its ranges" {
-  skips = List.filled_by(30, voter => cast(100 + voter, voter % 10, none))
+  skips = List.filled_by(30, voter => cast("voter {100 + voter}", voter % 10, [none]))
   expect ranges_of(skips + close_race(), 10, 1, 20) == ranges_of(close_race(), 10, 1, 20)
 }

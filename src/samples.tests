@@ -1,7 +1,9 @@
 // Values that several modules' tests start from.
+import time { Timestamp }
 import ./blend { Blend, Part }
 import ./categories { Category, max_categories }
-import ./jam { Answers, Rating }
+import ./jam { Answers, Ballot, Rating }
+import ./names { Person }
 import ./tally { Tally }
 import ./weighted { Weight }
 
@@ -15,6 +17,16 @@ pub fn answers(given: [Rating?]) -> Answers {
   var all: Answers = [none; max_categories]
   for position, rating in given { all[position] = rating }
   all
+}
+
+// `given` has the answers for fun, art and theme, or just the first of them.
+pub fn cast(voter: Str, entry: Size, given: [Rating?], minute: u8 = 0) -> Ballot {
+  Ballot {
+    voter: Person(voter),
+    entry,
+    time: Timestamp.of(Moment.epoch() + 1m * Int(minute)),
+    answers: answers(given),
+  }
 }
 
 pub fn blend_of(parts: [(Weight, [Size; 5])]) -> Blend {

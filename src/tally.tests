@@ -1,18 +1,12 @@
-import time { Timestamp }
-import ./names { Person }
-import ./samples { answers, art, fun, theme }
-
-fn cast(entry: Size, for_fun: Rating?, for_art: Rating?) -> Ballot {
-  Ballot {
-    voter: Person("cy"),
-    entry,
-    time: Timestamp.from_nanos(0),
-    answers: answers([for_fun, for_art]),
-  }
-}
+import ./samples { art, cast, fun, theme }
 
 test "each category counts only its own answers" {
-  ballots = [cast(0, 5, none), cast(0, 5, 2), cast(1, none, 1), cast(0, 3, none)]
+  ballots = [
+    cast("cy", 0, [5, none]),
+    cast("cy", 0, [5, 2]),
+    cast("cy", 1, [none, 1]),
+    cast("cy", 0, [3, none]),
+  ]
   expect tallies(ballots, fun, 2).map(tally => tally.counts) == [[0, 0, 1, 0, 2], [0, 0, 0, 0, 0]]
   expect tallies(ballots, art, 2).map(tally => tally.counts) == [[0, 1, 0, 0, 0], [1, 0, 0, 0, 0]]
   expect tallies(ballots, theme, 2) == [Tally {}, Tally {}]
@@ -20,6 +14,6 @@ test "each category counts only its own answers" {
 
 test "the totals are those of the ratings that were given" (ratings: List<Rating?>) {
   given = ratings.filter_map(rating => rating)
-  tally = tallies(ratings.map(rating => cast(0, rating, 1)), fun, 1)[0]
+  tally = tallies(ratings.map(rating => cast("cy", 0, [rating, 1])), fun, 1)[0]
   expect tally.totals() == Totals { votes: given.size, stars: given.sum(rating => Int(rating)) }
 }
