@@ -4,31 +4,8 @@ import tasks
 import server/scenarios {
   CommandResult, check_concurrent, read_file, run_command, start_command, write_file,
 }
+import ./runs { ballots_csv, charts_in, entries_csv, refusal, with_tool }
 import ./samples { apostrophes, art, fun, theme }
-
-const entries_csv = "entry,team\nMoth,ann\nKelp,bo;cy\nZinc,\nAxle,dee\n"
-
-// Ann rates her own Moth, Bo changes his mind about it, and nobody rates a theme.
-const ballots_csv = """
-  voter,entry,time,fun,art,theme
-  ann,Moth,2027-01-03T10:00:00Z,5,5,5
-  bo,Moth,2027-01-03T12:00:00Z,4,3,
-  bo,Moth,2027-01-03T11:00:00Z,1,1,1
-  cy,Moth,2027-01-03T10:00:00Z,5,3,
-  dee,Moth,2027-01-03T10:00:00Z,5,3,
-  ann,Kelp,2027-01-03T10:00:00Z,2,2,
-  dee,Kelp,2027-01-03T10:00:00Z,3,3,
-  eve,Kelp,2027-01-03T10:00:00Z,1,4,
-  eve,Zinc,2027-01-03T10:00:00Z,1,,
-  """
-
-fn with_tool(scene: fn()) {
-  scenarios.run(main, autostart: false, files: [("b", ballots_csv), ("e", entries_csv)], scene)
-}
-
-fn refusal(message: Str) -> CommandResult {
-  CommandResult { exit_code: 2, stderr: "jam-bars: {message}\n" }
-}
 
 test "a small jam's standings" with scenarios {
   expected = """
@@ -486,10 +463,6 @@ fn draw_list(items: [Text], edit rng: random.Rng) -> List<Text> {
   list
 }
 
-fn any_charts_in(folder: Str) -> List<Text?> {
-  ["fun", "art", "theme", "overall"].map(name => read_file("{folder}/{name}.svg"))
-}
-
 test "a list means the same however it's split across repeats" (seed: Int) with scenarios {
   var rng = random.new(seed)
   asked = draw_list(["Fun", "Art", "Theme"], edit rng)
@@ -514,9 +487,11 @@ test "a list means the same however it's split across repeats" (seed: Int) with 
 
   split = pieces.sorted_by(piece => piece.0).map(piece => piece.1).join(" ")
   with_tool(() => {
-    expect run_command("b e --resamples 20 -o split {split}")
-      == run_command("b e --resamples 20 -o whole {whole}")
-    expect any_charts_in("split") == any_charts_in("whole")
+    ran = run_command("b e --resamples 20 -o whole {whole}")
+    expect run_command("b e --resamples 20 -o split {split}") == ran
+
+    saved: List<Text> = if ran.exit_code == 0 { asked + ["Overall"] } else { [] }
+    expect charts_in("split", saved) == charts_in("whole", saved)
   })
 }
 
@@ -575,12 +550,6 @@ test "a chart that can't be saved is reported" with scenarios {
     refused = run_command("b e -o taken")
     expect refused.exit_code == 3 and refused.stdout == "" and refused.stderr.contains("taken")
   })
-}
-
-fn charts_in(folder: Str) -> List<Text> {
-  [fun, art, theme].map(
-    category => read_file("{folder}/{category.key}.svg") else panic("the chart is missing")
-  )
 }
 
 test "whatever fails, each chart is whole, and all are new if the run succeeded" with scenarios {

@@ -4,6 +4,7 @@ import random
 import server/scenarios { read_file, run_command, write_file }
 import ./chart_reader { Chart, ChartRow, read_chart }
 import ./main
+import ./runs { charts_in }
 import ./samples { apostrophes }
 
 // These are in order if case is ignored. The entries' file lists them in another.
@@ -491,12 +492,6 @@ fn misspell(rows: [Row], edit rng: random.Rng) -> Misspelled {
   Misspelled { ballots, entries, pairs }
 }
 
-fn saved_charts(folder: Str) -> List<Text> {
-  ["fun", "art", "theme", "overall"].map(
-    name => read_file("{folder}/{name}.svg") else panic("the chart is missing")
-  )
-}
-
 test "renames, in any order, give the results of a jam with no typos" (seed: Int) with scenarios {
   var rng = random.new(seed)
   rows = random_rows(seed, 10 + rng.below(50))
@@ -509,7 +504,8 @@ test "renames, in any order, give the results of a jam with no typos" (seed: Int
       rng.shuffle(edit jam.pairs)
       rename = if jam.pairs.is_empty() { "" } else { "--rename '{jam.pairs.join(",")}'" }
       expect run_command("b e {options} {rename}").stdout == usual
-      expect saved_charts("other") == saved_charts("charts")
+      expect charts_in("other", questions + ["Overall"])
+        == charts_in("charts", questions + ["Overall"])
     }
   })
 }
@@ -540,6 +536,7 @@ test "whichever apostrophes the names have, the results are the same" (seed: Int
     rename = if pairs.is_empty() { "" } else { "--rename \"{pairs}\"" }
     options = "--pull 2 --resamples 20 --min-votes 2 --seed={seed} --overall fun,theme -o other"
     expect run_command("b e {options} {rename}").stdout == usual
-    expect saved_charts("other") == saved_charts("charts")
+    expect charts_in("other", questions + ["Overall"])
+      == charts_in("charts", questions + ["Overall"])
   })
 }
