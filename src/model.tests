@@ -1,32 +1,10 @@
 // Compares what the command prints and draws with a slow model, written from SPEC.md and NOTES.md.
 // The model calls none of the program's code.
 import random
-import server/scenarios { read_file, run_command, write_file }
+import server/scenarios { read_file }
 import ./chart_reader { Chart, ChartRow, read_chart }
-import ./main
-import ./runs { charts_in }
-import ./samples { apostrophes }
-
-// These are in order if case is ignored. The entries' file lists them in another.
-const titles: List<Text> = ["A", "b", "C", "d"]
-const questions: List<Text> = ["Fun", "Art", "Theme"]
-
-// Voter n is on the team of entry n. The ranges are small, so that repeats and ties are common.
-data Row { voter: Int, entry: Int, minute: Int, answers: List<Int?> }
-
-// A question that counts toward a table.
-data Listed { question: Int, weight: Int }
-
-fn alone(question: Int) -> List<Listed> { [Listed { question, weight: 1 }] }
-
-// Lists one to three of the questions, in any order. Small weights make ties likelier.
-fn random_overall(seed: Int) -> List<Listed> {
-  var rng = random.stream(seed, 99)
-  most = if rng.below(3) == 0 { 100 } else { 2 }
-  var listed = List.filled_by(3, question => Listed { question, weight: 1 + rng.below(most) })
-  rng.shuffle(edit listed)
-  listed.truncate(1 + rng.below(3))
-  listed
+import ./random_jams {
+  Listed, Row, alone, busy_rows, questions, random_overall, random_rows, titles, with_run,
 }
 
 fn weights_text(listed: [Listed]) -> Text {
@@ -44,30 +22,6 @@ fn weighted_mean(listed: [Listed], value_in: fn(Int) -> (Int, Int)) -> (Int, Int
   }
 
   (total, common * listed.sum(item => item.weight))
-}
-
-fn random_answers(skip_one_in: Int, edit rng: random.Rng) -> List<Int?> {
-  List.filled_by(3, _ => if rng.below(skip_one_in) == 0 { none } else { 1 + rng.below(5) })
-}
-
-fn random_rows(seed: Int, count: Size) -> List<Row> {
-  var rng = random.new(seed)
-  List.filled_by(count, _ => Row {
-    voter: rng.below(7),
-    entry: rng.below(4),
-    minute: rng.below(3),
-    answers: random_answers(4, edit rng),
-  })
-}
-
-fn as_csv(rows: [Row]) -> Text {
-  var text = "voter,entry,time,fun,art,theme\n"
-  for row in rows {
-    cells = row.answers.map(answer => if answer is some(n) { "{n}" } else { "" }).join(",")
-    text.add("v{row.voter},{titles[row.entry]},2027-01-03T10:0{row.minute}:00Z,{cells}\n")
-  }
-
-  text
 }
 
 // Lists the voters by name, which is the order that a seed draws them from.
@@ -212,18 +166,6 @@ fn model_table(heading: Str, standings: [Standing]) -> Text {
 
   for note in model_notes(standings) { text.add("{note}\n") }
   text
-}
-
-// Runs the command on these ballots, and passes on what it printed.
-fn with_run(rows: [Row], min_votes: Int, seed: Int, overall: [Listed], check: fn(Str)) {
-  weights = overall.map(item => "{questions[item.question].upper_ascii()}={item.weight}")
-  option = if overall.is_empty() { "" } else { "--overall {weights.join(",")}" }
-  entries = "entry,team\nC,v2\nA,v0\nd,v3\nb,v1\n"
-  scenarios.run(main.main, autostart: false, files: [("b", as_csv(rows)), ("e", entries)], () => {
-    ran = run_command("b e --pull 2 --resamples 20 --min-votes {min_votes} --seed={seed} {option}")
-    expect ran.exit_code == 0
-    check(ran.stdout)
-  })
 }
 
 fn check_standings(rows: [Row], min_votes: Int, seed: Int, overall: [Listed] = []) {
@@ -390,18 +332,6 @@ test "the saved charts show ties, an unranked entry and a skipped question" with
   check_charts(rows, 3, 1)
 }
 
-// The random jams above are too small for any range to go unmarked.
-fn busy_rows(edit rng: random.Rng) -> List<Row> {
-  var rows = List<Row>()
-  for voter in 0..12 {
-    for entry in 0..4 {
-      rows.push(Row { voter, entry, minute: 0, answers: random_answers(8, edit rng) })
-    }
-  }
-
-  rows
-}
-
 test "jams with about 10 votes for each entry match the model" (seed: Int) with scenarios {
   var rng = random.new(seed)
   rows = busy_rows(edit rng)
@@ -433,110 +363,4 @@ test "an overall tie and a category with one voter match the model" (seed: Int) 
     == ["=1", "=1", "3", "–"]
   check_standings(rows, 1, seed, overall)
   check_charts(rows, 1, seed, overall)
-}
-
-// The rest compare runs with each other, and not with the model.
-fn table_in(printed: Str, title: Str) -> Text {
-  found = printed.split_text("\n\n").first_where(table => table.starts_with("{title} ("))
-  (found else panic("the table is missing")).trim_end()
-}
-
-test "a category is the same in any company, and as an overall of one" (seed: Int) with scenarios {
-  var rng = random.new(seed)
-  rows = random_rows(seed, rng.below(60))
-  asked = random_overall(seed).map(item => questions[item.question])
-  only = asked[rng.below(asked.size)]
-  options = "--categories {asked.join(",")} --overall {only}={1 + rng.below(100)} -o other"
-  with_run(rows, 2, seed, [], usual => {
-    printed =
-      run_command("b e --pull 2 --resamples 20 --min-votes 2 --seed={seed} {options}").stdout
-    for title in asked {
-      file = "{title.lower_ascii()}.svg"
-      expect table_in(printed, title) == table_in(usual, title)
-      expect read_file("other/{file}") == read_file("charts/{file}")
-    }
-
-    expect table_in(printed, "Overall").lines()[1..] == table_in(usual, only).lines()[1..]
-  })
-}
-
-// Each voter has three names. The plain one is what the model knows them by.
-fn name_of(voter: Int, spelling: Int) -> Text {
-  match spelling {
-    0 => "v{voter}"
-    1 => "Typo {voter}"
-    else => "x{voter} & y{voter}"
-  }
-}
-
-// A jam in which ballots and teams use any of those names, and the pairs that correct them.
-data Misspelled { ballots: Text, entries: Text, pairs: List<Text> }
-
-fn misspell(rows: [Row], edit rng: random.Rng) -> Misspelled {
-  lines = as_csv(rows).lines().map(line => "{line}")
-  var ballots = "{lines[0]}\n", pairs = List<Text>()
-  var names: List<List<Text>> = List.filled_by(7, voter => [name_of(voter, 0)])
-  for at, row in rows {
-    name = name_of(row.voter, rng.below(3))
-    ballots.add("{lines[at + 1].replace("v{row.voter},", "{name},")}\n")
-    if names[row.voter].has(name) { continue }
-    names[row.voter].push(name)
-    pairs.push("{name.upper_ascii()} = V{row.voter}")
-  }
-
-  var entries = "entry,team\n"
-  for entry in [2, 0, 3, 1] {
-    entries.add("{titles[entry]},{names[entry][rng.below(names[entry].size)]}\n")
-  }
-
-  Misspelled { ballots, entries, pairs }
-}
-
-test "renames, in any order, give the results of a jam with no typos" (seed: Int) with scenarios {
-  var rng = random.new(seed)
-  rows = random_rows(seed, 10 + rng.below(50))
-  var jam = misspell(rows, edit rng)
-  with_run(rows, 2, seed, alone(0) + alone(2), usual => {
-    write_file("b", jam.ballots)
-    write_file("e", jam.entries)
-    options = "--pull 2 --resamples 20 --min-votes 2 --seed={seed} --overall fun,theme -o other"
-    for _ in 0..2 {
-      rng.shuffle(edit jam.pairs)
-      rename = if jam.pairs.is_empty() { "" } else { "--rename '{jam.pairs.join(",")}'" }
-      expect run_command("b e {options} {rename}").stdout == usual
-      expect charts_in("other", questions + ["Overall"])
-        == charts_in("charts", questions + ["Overall"])
-    }
-  })
-}
-
-// Puts any of the apostrophes before each digit of a name, so v1 may become v’1.
-fn with_apostrophes(text: Str, edit rng: random.Rng) -> Text {
-  var written = "", previous = ' '
-  for c in text.chars {
-    if c.is_digit() and previous is 'v' | 'V' | 'x' | 'X' | 'y' | 'Y' {
-      written.add(apostrophes[rng.below(apostrophes.size)])
-    }
-
-    written.push_char(c)
-    previous = c
-  }
-
-  written
-}
-
-test "whichever apostrophes the names have, the results are the same" (seed: Int) with scenarios {
-  var rng = random.new(seed)
-  rows = random_rows(seed, 10 + rng.below(50))
-  jam = misspell(rows, edit rng)
-  with_run(rows, 2, seed, alone(0) + alone(2), usual => {
-    write_file("b", with_apostrophes(jam.ballots, edit rng))
-    write_file("e", with_apostrophes(jam.entries, edit rng))
-    pairs = with_apostrophes(jam.pairs.join(","), edit rng)
-    rename = if pairs.is_empty() { "" } else { "--rename \"{pairs}\"" }
-    options = "--pull 2 --resamples 20 --min-votes 2 --seed={seed} --overall fun,theme -o other"
-    expect run_command("b e {options} {rename}").stdout == usual
-    expect charts_in("other", questions + ["Overall"])
-      == charts_in("charts", questions + ["Overall"])
-  })
 }
