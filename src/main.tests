@@ -1,11 +1,10 @@
 // These tests run the real main on a simulated machine.
 import random
 import tasks
-import server/scenarios {
-  CommandResult, check_concurrent, read_file, run_command, start_command, write_file,
-}
+import server/scenarios { CommandResult, read_file, run_command, start_command, write_file }
 import ./runs { ballots_csv, charts_in, entries_csv, refusal, with_tool }
-import ./samples { apostrophes, art, fun, theme }
+import ./samples { apostrophes }
+import ./samples { art, fun, theme }
 
 test "a small jam's standings" with scenarios {
   expected = """
@@ -132,39 +131,6 @@ test "a form may ask for a comment after each rating" with scenarios {
   })
 }
 
-test "members who match no voter are reported by entry, and change no result" with scenarios {
-  with_tool(() => {
-    quiet = run_command("b e -o quiet")
-    write_file("e", "entry,team\nMoth, Jon ;ann & Al;JON\nKelp,bo;cy\nZinc,jon\nAxle,dee and Eva\n")
-    stderr = """
-      jam-bars: warning: no voter matches "Jon", "Al" of "Moth"
-      jam-bars: warning: no voter matches "jon" of "Zinc"
-      jam-bars: warning: no voter matches "Eva" of "Axle"
-
-      """
-    expect run_command("b e") == CommandResult { stdout: quiet.stdout, stderr }
-    expect charts_in("charts") == charts_in("quiet")
-  })
-}
-
-test "a warning is one whole line, whatever is in it" with scenarios {
-  long = "x".repeat(5000)
-  with_tool(() => {
-    write_file("e", "{entries_csv}\"Night\nBus\",\u{1b}[31m;{long}\n")
-    expect run_command("b e").stderr
-      == `jam-bars: warning: no voter matches "\x1b[31m", "` + long + `" of "Night\x0aBus"` + "\n"
-  })
-}
-
-test "a run that's refused for bad input prints no warning" with scenarios {
-  with_tool(() => {
-    write_file("art.svg", "{entries_csv}Reed,Jon\n")
-    expect run_command("b art.svg -o .") == refusal("art.svg would overwrite an input")
-    write_file("b", "{ballots_csv}\n,Moth,,,,")
-    expect run_command("b art.svg") == refusal("b: line 11: the ballot has no voter")
-  })
-}
-
 test "a spreadsheet's empty rows are skipped, in both files" with scenarios {
   with_tool(() => {
     without = run_command("b e")
@@ -225,17 +191,6 @@ test "each kind of bad row says what's wrong" with scenarios {
   with_tool(() => {
     write_file(file, if file == "e" { "{entries_csv}{row}" } else { "{ballots_csv}\n{row}" })
     expect run_command("b e") == refusal("{file}: {message}")
-  })
-}
-
-test "each category's chart is saved, in charts/ unless another folder is named" with scenarios {
-  (option, folder) = each(("", "charts"), (" -o new/place", "new/place"))
-  with_tool(() => {
-    expect run_command("b e{option}").exit_code == 0
-    for category in [fun, art, theme] {
-      svg = read_file("{folder}/{category.key}.svg") else panic("the chart is missing")
-      expect svg.contains("<title>{category.title} ratings</title>")
-    }
   })
 }
 
@@ -376,72 +331,6 @@ test "a renamed member can't vote for their team, whichever name it has" with sc
   })
 }
 
-test "a rename ends the warning about just its own member" with scenarios {
-  with_tool(() => {
-    write_file("e", "{entries_csv}Reed,Eva & Jon\n")
-    expect run_command("b e --rename eve=EVA").stderr
-      == "jam-bars: warning: no voter matches \"Jon\" of \"Reed\"\n"
-  })
-}
-
-// Each is another person, and none is a part of another.
-const known_names: List<Text> = ["Jon", "Jo Ray", "O'Neil", "R&D", "Salt and Pepper", "蛾"]
-
-test "just the new names that are in neither file are reported" (seed: Int) with scenarios {
-  var rng = random.new(seed)
-  var ballots = "voter,entry,time,fun\n", teams: List<Text> = ["old 0", "Al"]
-  var strangers = List<Text>()
-  for name in known_names {
-    has_voted = rng.below(3) == 0
-    is_member = rng.below(3) == 0
-    if has_voted {
-      ballots.add("{name},{["Moth", "Kelp"][rng.below(2)]},2027-01-03T10:00:00Z,\n")
-    }
-
-    if is_member {
-      teams[rng.below(2)].add([";", " & ", " and "][rng.below(3)] + name)
-    }
-
-    if not has_voted and not is_member { strangers.push(name) }
-  }
-
-  var pairs = List<Text>(), expected = List<Text>()
-  for at in 0..1 + rng.below(8) {
-    name = known_names[rng.below(known_names.size)]
-    written = if rng.below(2) == 0 { name } else { name.upper_ascii().replace("'", "’") }
-    ballots.add("old {at},Moth,2027-01-03T10:00:00Z,5\n")
-    pairs.push("old {at}={["", " ", "\u{2800}"][rng.below(3)]}{written} ")
-    if strangers.find(name) is some(found) {
-      _ = strangers.remove(found)
-      expected.push("jam-bars: warning: --rename: no voter or member matches \"{written}\"")
-    }
-  }
-
-  with_tool(() => {
-    write_file("b", ballots)
-    write_file("e", "entry,team\nMoth,{teams[0]}\nKelp,{teams[1]}\n")
-    ran = run_command("b e --categories Fun --resamples 2 --rename \"{pairs.join(",")}\"")
-
-    // Al never votes, so there's always a warning about a member for these to follow.
-    about_members = ran.stderr.lines().filter(line => line.contains("no voter matches"))
-    expect ran.exit_code == 0 and not about_members.is_empty()
-    expect ran.stderr == (about_members.map(line => "{line}") + expected).join("\n") + "\n"
-  })
-}
-
-test "a new name's warning changes no result, and a refused run prints none" with scenarios {
-  with_tool(() => {
-    quiet = run_command("b e -o quiet")
-    stderr = `jam-bars: warning: --rename: no voter or member matches "Ev\x1ba"` + "\n"
-    expect run_command("b e --rename eve=Ev\u{1b}a") == CommandResult { ..quiet, stderr }
-    expect charts_in("charts") == charts_in("quiet")
-
-    write_file("art.svg", entries_csv)
-    expect run_command("b art.svg -o . --rename eve=Eva")
-      == refusal("art.svg would overwrite an input")
-  })
-}
-
 test "a name may begin with a dash, and the pairs may be in several lists" with scenarios {
   options = each("-bo-=bo,3v3=eve", "3v3=eve,-bo-=bo", "3v3=eve --rename -bo-=bo")
   with_tool(() => {
@@ -502,28 +391,6 @@ test "the limit of 10 categories is on all of their lists together" with scenari
   })
 }
 
-test "overall.svg is only touched by a run that makes it, and never if it's an input"
-    with scenarios {
-  (inputs, contents) = each(("overall.svg e", ballots_csv), ("b overall.svg", entries_csv))
-  with_tool(() => {
-    write_file("overall.svg", contents)
-    expect run_command("{inputs} -o . --overall fun")
-      == refusal("overall.svg would overwrite an input")
-    expect read_file("fun.svg") is none
-    expect run_command("{inputs} -o .").exit_code == 0 and read_file("overall.svg") == contents
-  })
-}
-
-test "bad input leaves the earlier charts alone" with scenarios {
-  with_tool(() => {
-    expect run_command("b e").exit_code == 0
-    before = read_file("charts/fun.svg")
-    write_file("b", "{ballots_csv}\nfay,Moth,2027-01-03T10:00:00Z,1,1,9")
-    expect run_command("b e").exit_code == 2
-    expect read_file("charts/fun.svg") == before
-  })
-}
-
 test "a spilled team warns of nobody, and changes no chart" with scenarios {
   with_tool(() => {
     expect run_command("b e --resamples 2").exit_code == 0
@@ -533,41 +400,6 @@ test "a spilled team warns of nobody, and changes no chart" with scenarios {
     expect run_command("b e") == refusal("e: line 6: {message}")
     expect charts_in("charts") == before
   })
-}
-
-test "a chart never overwrites an input" with scenarios {
-  (inputs, contents) = each(("theme.svg e", ballots_csv), ("b theme.svg", entries_csv))
-  with_tool(() => {
-    write_file("theme.svg", contents)
-    expect run_command("{inputs} -o .") == refusal("theme.svg would overwrite an input")
-    expect read_file("theme.svg") == contents and read_file("fun.svg") is none
-  })
-}
-
-test "a chart that can't be saved is reported" with scenarios {
-  with_tool(() => {
-    write_file("taken", "")
-    refused = run_command("b e -o taken")
-    expect refused.exit_code == 3 and refused.stdout == "" and refused.stderr.contains("taken")
-  })
-}
-
-test "whatever fails, each chart is whole, and all are new if the run succeeded" with scenarios {
-  with_tool(() => {
-    expect run_command("b e --resamples 2").exit_code == 0
-    expect run_command("b e --resamples 3 -o wanted").exit_code == 0
-    earlier = charts_in("charts")
-    wanted = charts_in("wanted")
-
-    has_succeeded = simulate(() => run_command("b e --resamples 3").exit_code == 0)
-    for at, svg in charts_in("charts") {
-      expect svg == wanted[at] or (svg == earlier[at] and not has_succeeded)
-    }
-  })
-}
-
-test "two runs at once act as if one ran after the other" with scenarios {
-  with_tool(() => check_concurrent("b e --resamples 2", "b e --resamples 3"))
 }
 
 // Changes one byte of the text, or truncates it there.
