@@ -2,6 +2,8 @@
 import markup
 import ./bar
 import ./blend { Blend }
+import ./captions
+import ./categories { Subject }
 import ./jam { Rating }
 import ./label
 import ./ranking { Rules }
@@ -25,6 +27,7 @@ const half_bar = bar.reach / 100
 const strip_width = 150
 const line_height = 18
 const row_height = 28
+const first_row_top = 144  // Each further line of the subtitle moves the rows down.
 
 // These are measured from the bars' center line, to the right end of each column.
 const votes_right = half_bar + 68
@@ -35,26 +38,27 @@ const strip_left = plausible_right + 14
 const right_edge = strip_left + strip_width + margin
 
 // Each row is drawn with its origin on the center line, so only the titles move the other columns.
-data Layout { title_room: Int, ranked_count: Size, first_row_top: Int = 144, is_overall: Bool }
+data Layout { title_room: Int, ranked_count: Size }
+
+fn Layout.new(shown: Results) -> Layout {
+  titles = shown.ranked.map(row => row.title) + shown.unranked.map(row => row.title)
+  var room = min_title_room
+  for title in titles { room = max(room, label.width(title)) }
+  Layout { title_room: min(room, max_title_room), ranked_count: shown.ranked.size }
+}
 
 fn Layout.center(self) -> Int { title_left + @title_room + 12 + half_bar }
 fn Layout.width(self) -> Int { @center() + right_edge }
 
 pub fn draw(shown: Results, rules: Rules, plan: Plan) -> Text {
-  titles = shown.ranked.map(row => row.title) + shown.unranked.map(row => row.title)
-  var layout = Layout {
-    title_room: title_room(titles),
-    ranked_count: shown.ranked.size,
-    is_overall: shown.subject is :overall(_),
-  }
-
+  layout = Layout(shown)
   title = shown.subject.title()
-  subtitle = subtitle_lines(shown, layout.width() - 2 * margin)
-  layout.first_row_top += (subtitle.size - 1) * line_height
+  subtitle = captions.subtitle_lines(shown, layout.width() - 2 * margin)
+  rows_top = first_row_top + (subtitle.size - 1) * line_height
 
-  var rows = List<Html>(), top = layout.first_row_top
+  var rows = List<Html>(), top = rows_top
   for index, row in shown.ranked {
-    rows.push(row_at(layout, top, index, ranked_cells(layout, row)))
+    rows.push(row_at(layout, top, index, ranked_cells(layout, shown.subject, row)))
     top += row_height
   }
 
@@ -64,50 +68,22 @@ pub fn draw(shown: Results, rules: Rules, plan: Plan) -> Text {
   }
 
   for index, row in shown.unranked {
-    rows.push(row_at(layout, top, index, unranked_cells(layout, row)))
+    rows.push(row_at(layout, top, index, unranked_cells(layout, shown.subject, row)))
     top += row_height
   }
 
   width = max(layout.width(), heading_width(title, subtitle) + 2 * margin)
-  notes = explanations(layout, rules, plan)
+  notes = captions.explanations(shown.subject, rules, plan)
   mark_note = shown.few_votes_note()
   height = top + 36 + (notes.size + Int(mark_note is not none)) * line_height
   svg: Html = """
     <svg xmlns="http://www.w3.org/2000/svg" width="{width}" height="{height}" viewBox="0 0 {width} {height}" font-family="Helvetica, Arial, sans-serif" font-size="14" fill="#1f2933">
     <title>{title} ratings</title>
     <rect width="{width}" height="{height}" fill="#ffffff"/>
-    {heading(title, subtitle)}{column_heads(layout)}{rows}{footnotes(top, notes, mark_note)}</svg>
+    {heading(title, subtitle)}{column_heads(layout, rows_top)}{rows}{footnotes(top, notes, mark_note)}</svg>
 
     """
   svg.xml()
-}
-
-fn title_room(titles: [Text]) -> Int {
-  var room = min_title_room
-  for title in titles { room = max(room, label.width(title)) }
-  min(room, max_title_room)
-}
-
-// Only the overall's weights can take more than one line. None of them is split between two.
-fn subtitle_lines(shown: Results, room: Int) -> List<Text> {
-  votes = shown.ranked.sum(row => row.blend.votes()) + shown.unranked.sum(row => row.blend.votes())
-  entries = (shown.ranked.size + shown.unranked.size).with_noun("entry", "entries")
-  var lines: List<Text> = ["{entries} · {votes.with_noun("vote", "votes")}"]
-  if shown.mean is some(mean) { lines[0].add(" · overall mean {mean.rounded()}") }
-
-  :overall(criteria) = shown.subject else return lines
-  lines[0].add(" ·")
-  for at, criterion in criteria {
-    item = if at + 1 < criteria.size { "{criterion.label()}," } else { criterion.label() }
-    longer = "{lines[lines.size - 1]} {item}"
-    if label.unjoined_width(longer) <= room {
-      lines[lines.size - 1] = longer
-    } else {
-      lines.push(item)
-    }
-  }
-
-  lines
 }
 
 fn heading_width(title: Str, subtitle: [Text]) -> Int {
@@ -132,7 +108,7 @@ fn heading(title: Str, subtitle: [Text]) -> Html {
     """
 }
 
-fn column_heads(layout: Layout) -> Html {
+fn column_heads(layout: Layout, rows_top: Int) -> Html {
   var key = List<Html>()
   for rating in jam.ratings {
     (fill, ink) = paint(rating)
@@ -150,7 +126,7 @@ fn column_heads(layout: Layout) -> Html {
 
   left = -layout.center()
   """
-    <g transform="translate({layout.center()} {layout.first_row_top - 10})" font-size="12" fill="#5b6670">
+    <g transform="translate({layout.center()} {rows_top - 10})" font-size="12" fill="#5b6670">
     <text x="{left + margin}">Place</text><text x="{left + title_left}">Entry</text>
     <text x="-98" y="-31" text-anchor="end">← low ratings</text><text x="98" y="-31">high ratings →</text>
     <g text-anchor="middle">{key}</g>
@@ -176,10 +152,10 @@ fn row_at(layout: Layout, top: Int, index: Int, cells: Html) -> Html {
     """
 }
 
-fn ranked_cells(layout: Layout, row: Ranked) -> Html {
+fn ranked_cells(layout: Layout, subject: Subject, row: Ranked) -> Html {
   """
     <text x="{title_left - 20 - layout.center()}" y="5" text-anchor="end" font-weight="bold">{row.place_label()}</text>
-    {title_cell(layout, row.title)}{rating_bar(layout, row.blend)}{vote_cells(row.blend)}
+    {title_cell(layout, row.title)}{rating_bar(subject, row.blend)}{vote_cells(row.blend)}
     <text x="{score_right}" y="5" text-anchor="end" font-weight="bold">{row.score.rounded().text()}</text>
     <text x="{plausible_right}" y="5" text-anchor="end">{row.plausible_label()}</text>
     {place_strip(layout, row)}
@@ -194,12 +170,11 @@ fn unranked_heading(layout: Layout, top: Int, rules: Rules) -> Html {
     """
 }
 
-fn unranked_cells(layout: Layout, row: Unranked) -> Html {
+fn unranked_cells(layout: Layout, subject: Subject, row: Unranked) -> Html {
   drawn: Html = if row.blend.votes() > 0 {
-    rating_bar(layout, row.blend)
+    rating_bar(subject, row.blend)
   } else {
-    reason = if layout.is_overall { "no votes in a category" } else { "no votes" }
-    "<text x='8' y='4' font-size='12' font-style='italic'>{reason}</text>"
+    "<text x='8' y='4' font-size='12' font-style='italic'>{captions.no_votes(subject)}</text>"
   }
 
   """
@@ -223,23 +198,24 @@ fn vote_cells(blend: Blend) -> Html {
     """
 }
 
-fn rating_bar(layout: Layout, blend: Blend) -> Html {
+fn rating_bar(subject: Subject, blend: Blend) -> Html {
   edges = bar.edges(blend)
   var parts = List<Html>()
   for rating in jam.ratings {
-    count = blend.count(rating)
-    if count == 0 { continue }
+    if blend.count(rating) == 0 { continue }
 
     (fill, ink) = paint(rating)
     left = edges[rating - 1]
     width = edges[rating] - left
-    amount = if layout.is_overall { "{blend.share(rating).percent()}%" } else { "{count}" }
+    caption = captions.of_part(subject, blend, rating)
     parts.push("""
-      <rect x="{pixels(left)}" y="-10" width="{pixels(width)}" height="20" fill="{fill}"><title>{amount} rated it {rating}</title></rect>
+      <rect x="{pixels(left)}" y="-10" width="{pixels(width)}" height="20" fill="{fill}"><title>{caption.amount} rated it {rating}</title></rect>
 
       """)
-    if not layout.is_overall and width >= 100 * (label.width("{count}") + 2) {
-      parts.push("<text x='{pixels(left + width / 2)}' y='4' fill='{ink}'>{count}</text>\n")
+    if caption.is_on_bar and width >= 100 * (label.width(caption.amount) + 2) {
+      parts.push(
+        "<text x='{pixels(left + width / 2)}' y='4' fill='{ink}'>{caption.amount}</text>\n"
+      )
     }
   }
 
@@ -261,25 +237,6 @@ fn place_strip(layout: Layout, row: Ranked) -> Html {
 fn Layout.place_x(self, place: Int) -> Int {
   offset = if @ranked_count > 1 { 100 * strip_width * (place - 1) / (@ranked_count - 1) } else { 0 }
   100 * strip_left + offset
-}
-
-fn explanations(layout: Layout, rules: Rules, plan: Plan) -> List<Html> {
-  added = rules.pull.with_noun("vote", "votes")
-  var notes: List<Html> = if layout.is_overall {
-    [
-      "Bars show the weighted mean of each rating's shares of an entry's votes in these categories. Votes is the fewest that it has in any of them.",
-      "Score is the weighted mean of its scores, each of them its average after adding {added} at that category's mean. An = marks an exact tie.",
-    ]
-  } else {
-    [
-      "Bars show shares of an entry's votes, labeled with counts. The score is its average after adding {added} at the overall mean. An = marks an exact tie.",
-    ]
-  }
-
-  notes.push(
-    "Plausible places cover the middle {resampling.coverage_percent}% of {plan.resamples.with_noun("resample", "resamples")} of the voters (seed {plan.seed}). The dot is the actual place."
-  )
-  notes
 }
 
 fn footnotes(top: Int, notes: [Html], mark_note: Text?) -> Html {
