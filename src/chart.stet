@@ -10,12 +10,16 @@ import ./ranking { Rules }
 import ./resampling { Plan }
 import ./results { Ranked, Results, Unranked, absent, average_label }
 
+const dark = "#1f2933"        // Most text, and the center line.
+const gray = "#5b6670"        // Text that matters less.
+const light_gray = "#9aa3ab"  // The lines under headings.
+
 // Returns a fill, and a color for text on it. Orange and blue stay apart for color-blind readers.
 table paint(rating: Rating) -> (Str, Str) {
   1    => ("#b3471d", "#ffffff")
-  2    => ("#f0a875", "#1f2933")
-  3    => ("#d9d7d2", "#1f2933")
-  4    => ("#8bbddb", "#1f2933")
+  2    => ("#f0a875", dark)
+  3    => ("#d9d7d2", dark)
+  4    => ("#8bbddb", dark)
   else => ("#1f639c", "#ffffff")
 }
 
@@ -77,7 +81,7 @@ pub fn draw(shown: Results, rules: Rules, plan: Plan) -> Text {
   mark_note = shown.few_votes_note()
   height = top + 36 + (notes.size + Int(mark_note is not none)) * line_height
   svg: Html = """
-    <svg xmlns="http://www.w3.org/2000/svg" width="{width}" height="{height}" viewBox="0 0 {width} {height}" font-family="Helvetica, Arial, sans-serif" font-size="14" fill="#1f2933">
+    <svg xmlns="http://www.w3.org/2000/svg" width="{width}" height="{height}" viewBox="0 0 {width} {height}" font-family="Helvetica, Arial, sans-serif" font-size="14" fill="{dark}">
     <title>{title} ratings</title>
     <rect width="{width}" height="{height}" fill="#ffffff"/>
     {heading(title, subtitle)}{column_heads(layout, rows_top)}{rows}{footnotes(top, notes, mark_note)}</svg>
@@ -97,7 +101,7 @@ fn heading(title: Str, subtitle: [Text]) -> Html {
   var lines = List<Html>()
   for at, line in subtitle {
     lines.push("""
-      <text x="{margin}" y="{68 + at * line_height}" fill="#5b6670">{line}</text>
+      <text x="{margin}" y="{68 + at * line_height}" fill="{gray}">{line}</text>
 
       """)
   }
@@ -126,13 +130,13 @@ fn column_heads(layout: Layout, rows_top: Int) -> Html {
 
   left = -layout.center()
   """
-    <g transform="translate({layout.center()} {rows_top - 10})" font-size="12" fill="#5b6670">
+    <g transform="translate({layout.center()} {rows_top - 10})" font-size="12" fill="{gray}">
     <text x="{left + margin}">Place</text><text x="{left + title_left}">Entry</text>
     <text x="-98" y="-31" text-anchor="end">← low ratings</text><text x="98" y="-31">high ratings →</text>
     <g text-anchor="middle">{key}</g>
     <g text-anchor="end"><text x="{votes_right}">Votes</text><text x="{average_right}">Average</text><text x="{score_right}">Score</text></g>
     <text x="{strip_left + strip_width / 2 - 24}" text-anchor="middle">Plausible places (best at left)</text>
-    <line x1="{left + margin - 8}" x2="{right_edge - margin + 8}" y1="10" y2="10" stroke="#9aa3ab"/>
+    <line x1="{left + margin - 8}" x2="{right_edge - margin + 8}" y1="10" y2="10" stroke="{light_gray}"/>
     </g>
 
     """
@@ -146,7 +150,7 @@ fn row_at(layout: Layout, top: Int, index: Int, cells: Html) -> Html {
   """
     <g transform="translate({layout.center()} {top + half})">
     <rect x="{margin - 8 - layout.center()}" y="{-half}" width="{layout.width() - 2 * margin + 16}" height="{row_height}" fill="{band}"/>
-    <path d="{grid}" stroke="#e3e6e9"/><path d="M0 {-half}v{row_height}" stroke="#1f2933"/>
+    <path d="{grid}" stroke="#e3e6e9"/><path d="M0 {-half}v{row_height}" stroke="{dark}"/>
     {cells}</g>
 
     """
@@ -164,8 +168,8 @@ fn ranked_cells(layout: Layout, subject: Subject, row: Ranked) -> Html {
 
 fn unranked_heading(layout: Layout, top: Int, rules: Rules) -> Html {
   """
-    <text x="{margin}" y="{top + row_height - 2}" font-size="12" fill="#5b6670">Unranked, with fewer than {rules.min_votes.with_noun("vote", "votes")}</text>
-    <line x1="{margin - 8}" x2="{layout.width() - margin + 8}" y1="{top + row_height + 8}" y2="{top + row_height + 8}" stroke="#9aa3ab"/>
+    <text x="{margin}" y="{top + row_height - 2}" font-size="12" fill="{gray}">Unranked, with fewer than {rules.min_votes.with_noun("vote", "votes")}</text>
+    <line x1="{margin - 8}" x2="{layout.width() - margin + 8}" y1="{top + row_height + 8}" y2="{top + row_height + 8}" stroke="{light_gray}"/>
 
     """
 }
@@ -178,7 +182,7 @@ fn unranked_cells(layout: Layout, subject: Subject, row: Unranked) -> Html {
   }
 
   """
-    <g fill="#5b6670"><text x="{title_left - 20 - layout.center()}" y="5" text-anchor="end">{absent}</text>
+    <g fill="{gray}"><text x="{title_left - 20 - layout.center()}" y="5" text-anchor="end">{absent}</text>
     {title_cell(layout, row.title)}{drawn}{vote_cells(row.blend)}</g>
 
     """
@@ -194,7 +198,7 @@ fn title_cell(layout: Layout, title: Str) -> Html {
 
 fn vote_cells(blend: Blend) -> Html {
   """
-    <g text-anchor="end" fill="#5b6670"><text x="{votes_right}" y="5">{blend.votes()}</text><text x="{average_right}" y="5">{average_label(blend)}</text></g>
+    <g text-anchor="end" fill="{gray}"><text x="{votes_right}" y="5">{blend.votes()}</text><text x="{average_right}" y="5">{average_label(blend)}</text></g>
     """
 }
 
@@ -248,7 +252,7 @@ fn footnotes(top: Int, notes: [Html], mark_note: Text?) -> Html {
 
   if mark_note is some(note) { lines.push("<text x='{margin}' y='{y}'>{note}</text>\n") }
   """
-    <g font-size="12" fill="#5b6670">
+    <g font-size="12" fill="{gray}">
     {lines}</g>
 
     """
