@@ -1,5 +1,5 @@
 // Fits text into a chart. The viewer chooses the font, so these widths are estimates for a
-// 14-pixel sans-serif, and they err on the wide side.
+// 14-pixel sans-serif, and they nearly always err on the wide side.
 import unicode
 
 pub fn width(text: Str) -> Int { unicode.graphemes(text).map(grapheme_width).sum() }
@@ -21,12 +21,21 @@ pub fn fit(text: Str, room: Int) -> Text {
   "{kept.trim_end()}…"
 }
 
+// Only a narrow grapheme's first character is measured, so a mark that takes room of its own, such
+// as U+0489, is missed.
 fn grapheme_width(grapheme: Str) -> Int {
   columns = unicode.display_width(grapheme)
   if columns > 1 { 9 * columns } else { char_width(unicode.nfc(grapheme).char_list()[0]) }
 }
 
 // A character is taken to be wide unless it's known not to be, as ⟹ and 𝕸 are over 20 pixels.
+//
+// The ranges overlap, and the first arm that matches wins. So an exception has to stay above the
+// range that holds it, as 'i' is above ASCII, and ASCII is above the other alphabets.
+//
+// Each number is about the width of its arm's widest characters, as Chromium drew them.
+// `measured_widths` in chart.tests has the measurements and names the fonts. None was recorded for
+// the arms of 42 and 160.
 fn char_width(c: Char) -> Int {
   match c {
     'f' | 'i' | 'j' | 'l' | 'r' | 't' | 'I' | ' ' | '.' | ',' | ':' | ';' | '!' | '\'' => 5
