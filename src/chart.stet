@@ -8,7 +8,8 @@ import ./jam { Rating }
 import ./label
 import ./ranking { Rules }
 import ./resampling { Plan }
-import ./results { Ranked, Results, Unranked, absent, average_label }
+import ./results { Ranked, Results, Unranked }
+import ./wording { absent, average_label, few_votes_note, place_label, plausible_label }
 
 const dark = "#1f2933"        // Most text, and the center line.
 const gray = "#5b6670"        // Text that matters less.
@@ -78,7 +79,7 @@ pub fn draw(shown: Results, rules: Rules, plan: Plan) -> Text {
 
   width = max(layout.width(), heading_width(title, subtitle) + 2 * margin)
   notes = captions.explanations(shown.subject, rules, plan)
-  mark_note = shown.few_votes_note()
+  mark_note = few_votes_note(shown)
   height = top + 36 + (notes.size + Int(mark_note is not none)) * line_height
   svg: Html = """
     <svg xmlns="http://www.w3.org/2000/svg" width="{width}" height="{height}" viewBox="0 0 {width} {height}" font-family="Helvetica, Arial, sans-serif" font-size="14" fill="{dark}">
@@ -158,10 +159,10 @@ fn row_at(layout: Layout, top: Int, index: Int, cells: Html) -> Html {
 
 fn ranked_cells(layout: Layout, subject: Subject, row: Ranked) -> Html {
   """
-    <text x="{title_left - 20 - layout.center()}" y="5" text-anchor="end" font-weight="bold">{row.place_label()}</text>
+    <text x="{title_left - 20 - layout.center()}" y="5" text-anchor="end" font-weight="bold">{place_label(row)}</text>
     {title_cell(layout, row.title)}{rating_bar(subject, row.blend)}{vote_cells(row.blend)}
     <text x="{score_right}" y="5" text-anchor="end" font-weight="bold">{row.score.rounded().text()}</text>
-    <text x="{plausible_right}" y="5" text-anchor="end">{row.plausible_label()}</text>
+    <text x="{plausible_right}" y="5" text-anchor="end">{plausible_label(row)}</text>
     {place_strip(layout, row)}
     """
 }

@@ -1,7 +1,8 @@
 // The count of ballots and the standings as plain text.
 import unicode
-import ./results { Results, absent, average_label }
+import ./results { Results }
 import ./screening { Screened }
+import ./wording { absent, average_label, few_votes_note, place_label, plausible_label }
 
 pub fn summary(screened: Screened) -> Text {
   total = screened.counted.size + screened.own_team + screened.replaced
@@ -14,12 +15,12 @@ pub fn standings(shown: Results) -> Text {
   var rows: List<List<Text>> = [["Place", "Entry", "Votes", "Average", "Score", "Plausible"]]
   for row in shown.ranked {
     rows.push([
-      row.place_label(),
+      place_label(row),
       row.title,
       "{row.blend.votes()}",
       average_label(row.blend),
       "{row.score.rounded()}",
-      row.plausible_label(),
+      plausible_label(row),
     ])
   }
 
@@ -36,7 +37,7 @@ pub fn standings(shown: Results) -> Text {
     :overall(criteria) => criteria.map(criterion => criterion.label()).join(", ")
   }
 
-  footnote = if shown.few_votes_note() is some(line) { "{line}\n" } else { "" }
+  footnote = if few_votes_note(shown) is some(line) { "{line}\n" } else { "" }
   "{shown.subject.title()} ({note})\n"
     + unicode.format_table(rows, [:right, :left, :right, :right, :right, :right])
     + footnote

@@ -177,41 +177,6 @@ fn by_title(take unranked: List<Unranked>) -> List<Unranked> {
   unranked
 }
 
-pub fn Ranked.place_label(self) -> Text {
-  claim result.starts_with("=") == @is_tied
-
-  if @is_tied { "={@place}" } else { "{@place}" }
-}
-
-// Resampling can only reuse opinions that were given, so a range from fewer votes is marked.
-const enough_votes = 10
-
-fn Ranked.has_few_votes(self) -> Bool { @blend.votes() < enough_votes }
-
-pub fn Ranked.plausible_label(self) -> Text {
-  claim result.ends_with("*") == @blend.parts.any(part => part.tally.counts.sum() < 10)
-
-  PlaceRange { best, worst } = @plausible
-  range = if best == worst { "{best}" } else { "{best}–{worst}" }
-  if @has_few_votes() { "{range}*" } else { range }
-}
-
-// Explains the mark, if any range has one.
-pub fn Results.few_votes_note(self) -> Text? {
-  claim (result is not none)
-    == @ranked.any(row => row.blend.parts.any(part => part.tally.counts.sum() < 10))
-
-  if not @ranked.any(row => row.has_few_votes()) { return none }
-  "* Fewer than {enough_votes} votes, so this range may be too narrow."
-}
-
-// What's shown for a number that an entry doesn't have.
-pub const absent = "–"
-
-pub fn average_label(blend: Blend) -> Text {
-  if blend.average() is some(average) { "{average.rounded()}" } else { absent }
-}
-
 // Counting among the rows is counting among the ranks that they were made from.
 proof fn same_counts(ranked: [Ranked], ranks: [Rank?], row: Ranked) {
   require ranked.map(each => each.rank()) == ranks.filter_map(rank => rank)
