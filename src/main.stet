@@ -162,14 +162,13 @@ fn correct_names(take written: Jam, corrections: Renames) -> Jam {
 // All that the standings and the charts show.
 data Judged { screened: Screened, rules: Rules, plan: Plan, tables: List<Results> }
 
-fn judge(corrected: Jam, subjects: [Subject], options: Options) -> Judged {
-  screened = screening.screen(corrected.ballots, corrected.entries)
+fn judge(take corrected: Jam, subjects: [Subject], options: Options) -> Judged {
+  // Taking the jam apart frees the unscreened ballots before the resamples need their memory.
+  Jam { entries, ballots } = take corrected
+  screened = screening.screen(ballots, entries)
   rules = Rules { min_votes: options.min_votes, pull: options.pull }
   plan = Plan { seed: options.seed, resamples: options.resamples }
-  tables = subjects.map(subject => {
-    results.of(screened.counted, corrected.entries, subject, rules, plan)
-  })
-
+  tables = subjects.map(subject => results.of(screened.counted, entries, subject, rules, plan))
   Judged { screened, rules, plan, tables }
 }
 
