@@ -10,6 +10,13 @@ pub const ratings: [Rating; 5] = [1, 2, 3, 4, 5]
 
 pub data Jam { entries: List<Entry>, ballots: List<Ballot> }
 
+// Everyone who cast a ballot, whether or not it counts.
+pub fn Jam.voters(self) -> Set<Person> {
+  var voters = Set<Person>()
+  for ballot in @ballots { _ = voters.add(ballot.voter) }
+  voters
+}
+
 pub data Entry { title: Text, team: Team }
 
 pub data Ballot {

@@ -89,8 +89,10 @@ fn run(options: Options) {
   subjects = subjects_of(asked, options.overall)
   corrections = renames_of(options.rename)
   written = read_jam(options, asked)
-  warning_lines = warnings.of(written, corrections)
-  judged = judge(correct_names(written, corrections), subjects, options)
+  written_voters = written.voters()
+  corrected = correct_names(written, corrections)
+  warning_lines = warnings.of(written_voters, corrected.entries, corrections)
+  judged = judge(corrected, subjects, options)
 
   // Saving can still refuse the input, and a refused run prints no warning, so it comes first.
   save_charts(options, judged) catch io.Error(e) { fail Failure.write_failed(e.unquoted()) }

@@ -98,7 +98,7 @@ test "just the members who cast no ballot at all are reported" (seed: Int) {
   line = "no voter matches {Set.of(absent).keys().join(", ")} of \"Moth\""
   expected: List<Text> = if absent.is_empty() { [] } else { [line] }
   ballots = input.read_ballots(header + rows, entries, [fun, art, theme])
-  expect warnings.of(Jam { entries, ballots }, Renames.empty()) == expected
+  expect warnings.of(Jam { entries, ballots }.voters(), entries, Renames.empty()) == expected
 }
 
 test "a whole name's match doesn't cover a member who is also listed apart from it" {

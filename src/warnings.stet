@@ -1,19 +1,16 @@
 // Finds the names that may be mistyped. A warning changes no result, since a member may just not
 // have voted, and a new name may be meant.
-import ./jam { Entry, Jam }
+import ./jam { Entry }
 import ./names { Person }
 import ./renames { Renames }
 import ./team { NameIndex }
 
-// Returns the warnings in the order that they're printed. It takes the jam as it was written, with
-// every ballot in the file, since one that doesn't count still has a voter.
-pub fn of(written: Jam, corrections: Renames) -> List<Text> {
-  var voters = Set<Person>()
-  for ballot in written.ballots { _ = voters.add(ballot.voter) }
-
+// Returns the warnings in the order that they're printed. `voters` has their names as the ballots
+// give them. Teams are searched as they were written, whether or not they've been corrected.
+pub fn of(voters: Set<Person>, entries: [Entry], corrections: Renames) -> List<Text> {
   new_names = corrections.new_names()
-  about_members(written.entries, voters.keys() + new_names.keys())
-    + about_new_names(new_names, voters, written.entries)
+  about_members(entries, voters.keys() + new_names.keys())
+    + about_new_names(new_names, voters, entries)
 }
 
 // A line for each team that has members who match none of the names that voters go by.
